@@ -1,0 +1,74 @@
+// The spline, cut into short straight segments. The same segments are searched for crossings and
+// drawn, so the picture and the code can't be about different curves.
+import ./spline { Span }
+import ./vector { Vector, blend }
+
+const segment_length = 6.0
+
+// A place on the curve. `along` is the distance traveled from the first control point, and
+// `parameter` counts spans, so that 2.5 is halfway between the points whose indexes are 2 and 3.
+pub data Place { spot: Vector, along: F64, parameter: F64 }
+
+pub data Segment { start: Place, end: Place }
+
+pub type Curve { pub readonly segments: List<Segment>, pub readonly length: F64 }
+
+pub fn Curve.new(spans: [Span]) -> Curve {
+  var segments = List<Segment>()
+  var start = Place { spot: spans[0].start, along: 0.0, parameter: 0.0 }
+  for index, span in spans {
+    count = (span.length_bound() / segment_length).to_int_clamped(6, 100)
+    for step in 1..=count {
+      t = F64(step) / F64(count)
+      spot = span.at(t)
+      end = Place {
+        spot,
+        along: start.along + start.spot.distance(spot),
+        parameter: F64(index) + t,
+      }
+
+      segments.push(Segment { start, end })
+      start = end
+    }
+  }
+
+  Curve { segments, length: start.along }
+}
+
+pub fn Segment.step(self) -> Vector { @end.spot.minus(@start.spot) }
+
+pub fn Segment.at(self, fraction: F64) -> Place {
+  Place {
+    spot: @start.spot.toward(@end.spot, fraction),
+    along: blend(@start.along, @end.along, fraction),
+    parameter: blend(@start.parameter, @end.parameter, fraction),
+  }
+}
+
+pub fn Segment.nearest(self, spot: Vector) -> Place {
+  step = @step()
+  @at((spot.minus(@start.spot).dot(step) / max(step.dot(step), 1e-12)).clamp(0.0, 1.0))
+}
+
+pub fn Curve.nearest(self, spot: Vector) -> Place {
+  places = @segments.map(segment => segment.nearest(spot))
+  places.min_by(place => place.spot.distance(spot)) else panic("a curve has segments")
+}
+
+// `along` may be negative, or more than one lap.
+pub fn Curve.at(self, along: F64) -> Place {
+  wrapped = wrap(along, @length)
+  segment = @segments[@segments.partition_point(segment => segment.end.along < wrapped)]
+  segment.at((wrapped - segment.start.along) / max(segment.end.along - segment.start.along, 1e-12))
+}
+
+// Brings a position on a loop into the range from 0 to `lap`.
+pub fn wrap(position: F64, lap: F64) -> F64 {
+  (position - (position / lap).floor() * lap).clamp(0.0, lap)
+}
+
+// The distance between two positions on a loop, by the shorter way round.
+pub fn gap(a: F64, b: F64, lap: F64) -> F64 {
+  ahead = wrap(a - b, lap)
+  min(ahead, lap - ahead)
+}

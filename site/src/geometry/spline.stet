@@ -1,0 +1,64 @@
+// The smooth closed curve through the control points.
+import ./sheet { Point }
+import ./vector { Vector }
+
+// A cubic Bézier curve from one control point to the next.
+pub data Span { start: Vector, start_handle: Vector, end_handle: Vector, end: Vector }
+
+// Each span depends only on the four points around it, so a drag leaves the rest of the curve
+// alone. There's no trigonometry here, since browsers round that differently, and a shared drawing
+// has to have the same crossings in all of them.
+pub fn spans_through(points: [Point]) -> List<Span> {
+  count = points.size
+  spots = List.filled_by(count, i => points[i].spot().plus(tie_breaker(i)))
+  headings = List.filled_by(count, i => {
+    heading(spots[(i + count - 1) % count], spots[i], spots[(i + 1) % count])
+  })
+
+  List.filled_by(count, i => {
+    next = (i + 1) % count
+    Span {
+      start: spots[i],
+      start_handle: handle(spots[i], headings[i], spots[next]),
+      end_handle: handle(spots[next], headings[next].times(-1.0), spots[i]),
+      end: spots[next],
+    }
+  })
+}
+
+// Control points are on a grid, so they often coincide or line up exactly. Moving each by a
+// different, invisible amount means that two strands always either cross or miss.
+fn tie_breaker(index: Int) -> Vector {
+  n = F64(index + 1)
+  (x, y) = (n * n * 0.7548776662, n * n * n * 0.5698402910)
+  Vector(x - x.floor(), y - y.floor()).times(0.02)
+}
+
+// The direction in which the circle through three points passes the middle one.
+fn heading(before: Vector, here: Vector, after: Vector) -> Vector {
+  (arriving, leaving) = (here.minus(before), after.minus(here))
+  share = arriving.length() / (arriving.length() + leaving.length())
+  arriving.unit(fade_below: 8.0).toward(leaving.unit(fade_below: 8.0), share).unit(fade_below: 0.3)
+}
+
+// A handle's length is the one that best fits an arc of a circle. It stops at the sheet's edge,
+// which keeps the whole span on the sheet, so that no crossing is ever out of sight.
+fn handle(from: Vector, direction: Vector, other_end: Vector) -> Vector {
+  chord = other_end.minus(from)
+  cosine = max(direction.dot(chord.unit()), 0.0)
+  sheet.step_within(from, direction.times(chord.length() / (1.5 * (1.0 + cosine))))
+}
+
+pub fn Span.at(self, t: F64) -> Vector {
+  s = 1.0 - t
+  (a, b, c, d) = (s * s * s, 3.0 * s * s * t, 3.0 * s * t * t, t * t * t)
+  Vector(
+    a * @start.x + b * @start_handle.x + c * @end_handle.x + d * @end.x,
+    a * @start.y + b * @start_handle.y + c * @end_handle.y + d * @end.y,
+  )
+}
+
+// The span is no longer than this.
+pub fn Span.length_bound(self) -> F64 {
+  @start.distance(@start_handle) + @start_handle.distance(@end_handle) + @end_handle.distance(@end)
+}
