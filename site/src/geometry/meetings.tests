@@ -1,0 +1,41 @@
+import ./sheet { Point }
+import ./spline
+
+test "a bow tie crosses itself once, in the middle" {
+  points = [Point(250, 230), Point(650, 430), Point(650, 230), Point(250, 430)]
+  [meeting] = find(Curve(spline.spans_through(points))) else panic("there should be one")
+  expect meeting.spot().distance(Vector(450.0, 330.0)) < 0.1
+  expect (meeting.first.parameter - 0.5).abs() < 0.01
+  expect (meeting.second.parameter - 2.5).abs() < 0.01
+
+  // The first strand heads south-east, and the second south-west, which is to its right.
+  expect meeting.sine > 0.5
+}
+
+test "two strands that cross exactly at their control points meet once" {
+  middle = Point(400, 300)
+  points = [middle, Point(600, 400), Point(600, 200), middle, Point(200, 400), Point(200, 200)]
+  expect find(Curve(spline.spans_through(points))).size == 1
+}
+
+test "the sweep finds what trying every pair of segments does" (points: [Point; 6]) {
+  curve = Curve(spline.spans_through(points))
+  count = curve.segments.size
+  var expected = List<Meeting>()
+  for earlier in 0..count {
+    for later in earlier + 2..min(count, count + earlier - 1) {
+      expected.push(intersect(curve.segments[earlier], curve.segments[later]) else continue)
+    }
+  }
+
+  expect find(curve) == expected.sorted_by(meeting => meeting.first.along)
+}
+
+// Gauss noticed this of every closed curve in the plane. A missed or doubled meeting breaks it.
+test "an even number of passes lie between the two at a meeting" (points: [Point; 8]) {
+  found = find(Curve(spline.spans_through(points)))
+  passes = found.map(meeting => meeting.first.along) + found.map(meeting => meeting.second.along)
+  for meeting in found {
+    expect passes.count(along => meeting.first.along < along < meeting.second.along) % 2 == 0
+  }
+}
