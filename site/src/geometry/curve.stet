@@ -37,6 +37,8 @@ pub fn Curve.new(spans: [Span]) -> Curve {
 
 pub fn Segment.step(self) -> Vector { @end.spot.minus(@start.spot) }
 
+pub fn Segment.sine_to(self, other: Segment) -> F64 { @step().unit().cross(other.step().unit()) }
+
 pub fn Segment.at(self, fraction: F64) -> Place {
   Place {
     spot: @start.spot.toward(@end.spot, fraction),

@@ -19,7 +19,7 @@ fn intersect(a: Segment, b: Segment) -> Meeting? {
   Meeting {
     first: a.at(try fraction_at_line(a, b)),
     second: b.at(try fraction_at_line(b, a)),
-    sine: a.step().unit().cross(b.step().unit()),
+    sine: a.sine_to(b),
   }
 }
 

@@ -1,0 +1,99 @@
+// The places where a drawing can't be read. An exact tangency is too rare to be worth testing for,
+// so these are the places that look like one at the width that the rope is drawn.
+import ./curve { Curve, Place, Segment, gap }
+import ./meetings { Meeting }
+import ./vector { Vector }
+
+// Strands touch if their middles are nearer than this.
+const clearance = 9.0
+
+// Strands are parallel if they're within 15 degrees of it.
+const least_sine = 0.26
+
+const least_crossing_distance = 18.0
+const shortest_loop = 50.0
+
+pub table Kind | label: Str        | advice: Str {
+  tangency     | "Tangency"        | "Pull the two strands apart, or push them right across each other."
+  triple       | "Triple crossing" | "Move one of the three strands aside."
+  pinch        | "Pinched loop"    | "Open the loop up, or pull it straight."
+}
+
+pub data Flaw { kind: Kind, spot: Vector }
+
+// No two strands cross at a glancing angle, and no two crossings are on top of each other.
+pub spec fn are_separated(found: [Meeting]) -> Bool {
+  every later, meeting in found {
+    meeting.sine.abs() >= least_sine and every earlier in 0..later {
+      found[earlier].spot().distance(meeting.spot()) >= least_crossing_distance
+    }
+  }
+}
+
+pub fn find(curve: Curve, found: [Meeting]) -> List<Flaw> {
+  claim if result.is_empty() { are_separated(found) }
+
+  var flaws = List<Flaw>()
+  for later, meeting in found {
+    for earlier in 0..later {
+      note(edit flaws, crowding(found[earlier], meeting, curve.length))
+    }
+
+    note(edit flaws, flaw_at(meeting, curve.length))
+  }
+
+  for touch in touches(curve) { note(edit flaws, Flaw { kind: :tangency, spot: touch }) }
+  flaws
+}
+
+// One mark is enough for each place.
+fn note(edit flaws: List<Flaw>, found: Flaw?) {
+  flaw = found else return
+  if flaws.all(other => other.spot.distance(flaw.spot) > 60.0) { flaws.push(flaw) }
+}
+
+fn flaw_at(meeting: Meeting, lap: F64) -> Flaw? {
+  if gap(meeting.first.along, meeting.second.along, lap) < shortest_loop {
+    return Flaw { kind: :pinch, spot: meeting.spot() }
+  }
+
+  if meeting.sine.abs() >= least_sine { return none }
+  Flaw { kind: :tangency, spot: meeting.spot() }
+}
+
+// Two crossings in one place are a tangency if they're on the same two strands. Otherwise there's a
+// third strand there.
+fn crowding(a: Meeting, b: Meeting, lap: F64) -> Flaw? {
+  if a.spot().distance(b.spot()) >= least_crossing_distance { return none }
+  has_two_strands = is_on_strand(a.first, b, lap) and is_on_strand(a.second, b, lap)
+  Flaw {
+    kind: if has_two_strands { :tangency } else { :triple },
+    spot: a.spot().toward(b.spot(), 0.5),
+  }
+}
+
+fn is_on_strand(place: Place, meeting: Meeting, lap: F64) -> Bool {
+  nearest =
+    min(gap(place.along, meeting.first.along, lap), gap(place.along, meeting.second.along, lap))
+  nearest < 2.0 * least_crossing_distance
+}
+
+// The places where two strands run side by side and touch, whether or not they cross.
+fn touches(curve: Curve) -> List<Vector> {
+  meetings.close_pairs(curve, clearance).filter_map(((a, b)) => {
+    touch_at_corner(curve, a, curve.segments[b]) else touch_at_corner(curve, b, curve.segments[a])
+  })
+}
+
+fn touch_at_corner(curve: Curve, index: Int, other: Segment) -> Vector? {
+  (arriving, leaving) = (curve.segments[index], curve.segments[(index + 1) % curve.segments.size])
+  corner = arriving.end
+  nearest = other.nearest(corner.spot)
+  if corner.spot.distance(nearest.spot) >= clearance { return none }
+  if gap(corner.along, nearest.along, curve.length) < 3.0 * clearance { return none }
+
+  // A sharp corner can turn past parallel without either of its segments being so.
+  (before, after) = (arriving.sine_to(other), leaving.sine_to(other))
+  if before.abs() >= least_sine and before * after > 0.0 { return none }
+  corner.spot.toward(nearest.spot, 0.5)
+}

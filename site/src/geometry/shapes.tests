@@ -1,0 +1,28 @@
+// Control points for the tests.
+import ./sheet { Point }
+
+// A loop whose top and bottom are `width` apart at (450, 330). If that's negative, they cross
+// twice. The top of the waist is the point whose index is 2.
+pub fn waist(width: Int) -> List<Point> {
+  [
+    Point(130, 330), Point(250, 200), Point(450, 330 - width), Point(650, 200),
+    Point(770, 330), Point(650, 460), Point(450, 330), Point(250, 460),
+  ]
+}
+
+// Three strands through (450, 330), of which the first is moved down by `offset` at point 0.
+pub fn propeller(offset: Int) -> List<Point> {
+  [
+    Point(450, 330 + offset), Point(650, 330), Point(550, 157),
+    Point(450, 330), Point(350, 503), Point(550, 503),
+    Point(450, 330), Point(350, 157), Point(250, 330),
+  ]
+}
+
+// A round loop with a smaller one inside it, whose radius is `size`.
+pub fn curl(size: Int) -> List<Point> {
+  [
+    Point(450, 550), Point(230, 330), Point(400, 130), Point(450 + size, 140 + size),
+    Point(450, 140 + 2 * size), Point(450 - size, 140 + size), Point(500, 130), Point(670, 330),
+  ]
+}
