@@ -26,3 +26,9 @@ pub fn curl(size: Int) -> List<Point> {
     Point(450, 140 + 2 * size), Point(450 - size, 140 + size), Point(500, 130), Point(670, 330),
   ]
 }
+
+// This starts at the top, and goes clockwise.
+pub const trefoil: List<Point> = [
+  Point(450, 75), Point(532, 412), Point(199, 510), Point(450, 270), Point(701, 510),
+  Point(368, 412),
+]

@@ -33,7 +33,7 @@ pub fn Crossings.new() -> Crossings { Crossings { all: [] } }
 pub fn Crossings.has(self, number: Int) -> Bool { @all.any(crossing => crossing.number == number) }
 
 pub fn Crossings.add(edit self, crossing: Crossing) {
-  require not @has(crossing.number)
+  proved require not @has(crossing.number)
   claim identical(@all, old @all + [crossing])
 
   @all.push(crossing)

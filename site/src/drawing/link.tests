@@ -1,0 +1,26 @@
+import ../knot/gauss { Code }
+
+const bow_tie = "250.430_650.230_650.430_250.230"
+
+test "a link gives back the same drawing" (points: [Point; 7], flips: List<Int>) {
+  diagram = Diagram(points.map(point => point)).flipped(flips)
+  expect parse(write(diagram)) == diagram
+}
+
+test "a link keeps a crossing's number until the drawing is renumbered" {
+  diagram = parse("{bow_tie}~-12") else panic("it's a good link")
+  expect Code(diagram.crossings).text() == "U12- O12-"
+  expect write(diagram.renumbered()) == "{bow_tie}~-1"
+}
+
+test "a link whose crossings don't match its curve is refused" {
+  expect parse(bow_tie + each("", "~", "~1_2", "~0", "~x", "~-9223372036854775808")) is none
+  expect parse("130.330_250.200_450.400_650.200_770.330_650.460_450.330_250.460~1_-1") is none
+}
+
+test "a link whose points are damaged is refused" {
+  expect parse(
+    each("", "hello", "100.100_200.200", "100.100_200.200_300", "100.100_200.200_9000.50")
+  ) is none
+  expect parse(List.filled(81, "100.100").join("_")) is none
+}
