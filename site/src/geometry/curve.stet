@@ -64,6 +64,25 @@ pub fn Curve.at(self, along: F64) -> Place {
   segment.at((wrapped - segment.start.along) / max(segment.end.along - segment.start.along, 1e-12))
 }
 
+pub fn Curve.direction_at(self, along: F64) -> Vector {
+  @at(along + 1.0).spot.minus(@at(along - 1.0).spot).unit()
+}
+
+// The piece of the curve between two distances, either of which may be in the lap before or after.
+pub fn Curve.between(self, from: F64, to: F64) -> List<Vector> {
+  var spots: List<Vector> = [@at(from).spot]
+  for lap_start in [-@length, 0.0, @length] {
+    first = @segments.partition_point(segment => lap_start + segment.end.along <= from)
+    for segment in @segments[first..] {
+      if lap_start + segment.end.along >= to { break }
+      spots.push(segment.end.spot)
+    }
+  }
+
+  spots.push(@at(to).spot)
+  spots
+}
+
 // Brings a position on a loop into the range from 0 to `lap`.
 pub fn wrap(position: F64, lap: F64) -> F64 {
   (position - (position / lap).floor() * lap).clamp(0.0, lap)

@@ -1,0 +1,52 @@
+import ../geometry/shapes
+import ../geometry/sheet { Point }
+import ./reading { Reading }
+
+test "a loop with no crossings is one closed arc" {
+  [arc] = Figure(Diagram(shapes.waist(100)), none).arcs else panic("there should be one")
+  expect arc.spots.first() == arc.spots.last() and arc.spots.size > 100
+}
+
+// Follows the drawn arcs as a reader would, and writes down which crossings they run over or stop
+// at.
+fn read_picture(figure: Figure, diagram: Diagram) -> List<(Int, Bool)> {
+  var seen = List<(Int, Bool)>()
+  for index, arc in figure.arcs {
+    for spot in arc.spots {
+      crossing = nearest_crossing(diagram, spot)
+      if crossing.meeting.spot().distance(spot) < 8.0 and seen.last() != (crossing.number, true) {
+        seen.push((crossing.number, true))
+      }
+    }
+
+    resumed = figure.arcs[(index + 1) % figure.arcs.size].spots[0]
+    seen.push(
+      (nearest_crossing(diagram, arc.spots[arc.spots.size - 1].toward(resumed, 0.5)).number, false)
+    )
+  }
+
+  seen
+}
+
+test "a drawing that has a code is a picture of that code" (points: [Point; 7], flips: List<Int>) {
+  diagram = Diagram(points.map(point => point)).flipped(flips)
+  code = Reading(diagram).code else return
+  first_under = code.passes.find_where(pass => not pass.is_over) else return
+  written = code.passes.map(pass => (pass.number, pass.is_over))
+  expect read_picture(Figure(diagram, none), diagram)
+    == written[first_under + 1..] + written[..first_under + 1]
+}
+
+test "the trefoil's arcs have a color each, and the one at the start is blue" {
+  trefoil = Diagram(shapes.trefoil)
+  figure = Figure(trefoil, Reading(trefoil).coloring)
+  expect figure.arcs.filter_map(arc => arc.color) == [:red, :gold, :blue]
+  for label in figure.labels {
+    expect nearest_crossing(trefoil, label.spot).number == label.number
+  }
+}
+
+fn nearest_crossing(diagram: Diagram, spot: Vector) -> Crossing {
+  diagram.crossings.all.min_by(crossing => crossing.meeting.spot().distance(spot))
+    else panic("there are none")
+}
