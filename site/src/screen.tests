@@ -1,0 +1,12 @@
+// Ways for a page test to read the page and to use it.
+import test_tabs { BrowserTab, css }
+
+pub fn code(tab: BrowserTab) -> Text? { tab.texts(css("#code")).first() }
+
+// The number of crossings, the writhe, and whether there's a three-coloring.
+pub fn figures(tab: BrowserTab) -> List<Text> { tab.texts(css(".figures dd")) }
+
+// How many arcs are drawn in each color.
+pub fn colors(tab: BrowserTab) -> List<Int> {
+  ["blue", "red", "gold"].map(color => tab.count(css(".rope .{color}")))
+}

@@ -1,0 +1,27 @@
+.paper {
+  overflow: hidden;
+  border: 1px solid var(--border);
+  border-radius: 12px;
+  background: radial-gradient(var(--grid) 1px, transparent 1.4px) 0 0 / calc(100% / 30) calc(100% / 22), var(--paper);
+  box-shadow: 0 2px 12px #0000000d;
+}
+
+svg { display: block; width: 100%; touch-action: pinch-zoom; user-select: none; outline: none }
+
+polyline {
+  fill: none;
+  stroke: var(--strand, var(--ink));
+  stroke-linecap: round;
+  stroke-linejoin: round;
+}
+
+.arrow, text { fill: var(--ink); stroke: var(--paper); stroke-width: 4; stroke-linejoin: round; paint-order: stroke; pointer-events: none }
+text { text-anchor: middle; dominant-baseline: central; font-size: 18px; font-weight: 600 }
+
+.crossing { fill: var(--ink); fill-opacity: 0; cursor: pointer; outline: none; transition: fill-opacity 120ms }
+.crossing:hover { fill-opacity: 0.12 }
+.crossing:focus-visible { stroke: var(--ink); stroke-width: 2 }
+
+@media (width < 36rem) {
+  text { font-size: 26px }
+}

@@ -1,0 +1,18 @@
+.readout { border: 1px solid var(--border); border-radius: 12px; background: var(--paper) }
+.readout > :global(section) { display: grid; grid-template-columns: 100%; gap: 0.6rem; padding: 0.9rem 1rem }
+.readout > :global(section + section) { border-top: 1px solid var(--border) }
+.readout :global(h2) { margin: 0; font-size: 1.05rem }
+.readout :global(p) { margin: 0 }
+
+dl, dd { margin: 0 }
+dt { color: var(--muted-foreground); font-size: 0.8rem }
+
+.figures { display: flex; justify-content: space-between; gap: 1rem }
+.figures dd { display: flex; align-items: center; gap: 0.5rem; font: 1.9rem / 1.2 var(--font-heading); font-variant-numeric: lining-nums }
+
+.tricolor {
+  width: 1.2rem;
+  height: 1.2rem;
+  border-radius: 50%;
+  background: conic-gradient(var(--blue) 120deg, var(--red) 0 240deg, var(--gold) 0);
+}
