@@ -1,0 +1,20 @@
+import ./samples { code_of }
+
+const trefoil = "O1+ U2+ O3+ U1+ O2+ U3+"
+
+fn moves(before: Str, after: Str) -> List<Move>? { between(code_of(before), code_of(after)) }
+
+expect moves(trefoil, "U3+ O1+ U2+ O3+ U1+ O2+") == []
+expect moves("", "O1- U1-") == [:twist]
+expect moves("U4+ {trefoil} O4+", trefoil) == [:twist]
+expect moves("O1+ O2- U2- U1+", "") == [:poke]
+expect moves(trefoil, "O4+ O5- O1+ U2+ O3+ U4+ U5- U1+ O2+ U3+") == [:poke]
+
+test "pulling a clasp apart is no move" { expect moves(trefoil, "U2+ O2+") is none }
+
+test "a triangle can slide only if one of its strands is on top" {
+  expect moves("O1+ O2- O3+ U1+ U2- U3+", "O2- O1+ U1+ O3+ U3+ U2-") == [:slide]
+  expect moves(trefoil, "U2+ O1+ U1+ O3+ U3+ O2+") is none
+}
+
+test "flipping a crossing is no move" { expect moves(trefoil, "O1+ O2- O3+ U1+ U2- U3+") is none }
