@@ -62,3 +62,25 @@ pub fn Span.at(self, t: F64) -> Vector {
 pub fn Span.length_bound(self) -> F64 {
   @start.distance(@start_handle) + @start_handle.distance(@end_handle) + @end_handle.distance(@end)
 }
+
+// The shape that's halfway between two with the same number of spans.
+pub fn halfway(from: [Span], to: [Span]) -> List<Span> {
+  List.filled_by(from.size, i => Span {
+    start: from[i].start.toward(to[i].start, 0.5),
+    start_handle: from[i].start_handle.toward(to[i].start_handle, 0.5),
+    end_handle: from[i].end_handle.toward(to[i].end_handle, 0.5),
+    end: from[i].end.toward(to[i].end, 0.5),
+  })
+}
+
+// No part of the curve moves farther than this between the two shapes.
+pub fn farthest_shift(from: [Span], to: [Span]) -> F64 {
+  var farthest = 0.0
+  for i, span in from {
+    farthest = max(farthest, span.start.distance(to[i].start))
+    farthest = max(farthest, span.start_handle.distance(to[i].start_handle))
+    farthest = max(farthest, span.end_handle.distance(to[i].end_handle))
+  }
+
+  farthest
+}

@@ -28,13 +28,16 @@ fn marks(code: Code) -> List<Mark> {
   })
 }
 
-// Takes out the crossings that `other` doesn't have, by undoing twists and pokes.
+// Takes out the crossings that `other` doesn't have, by undoing pokes and at most one twist. Two
+// twists that go at the same moment are really a clasp that was pulled apart.
 fn remove_extras(edit lap: List<Mark>, other: Code) -> List<Move>? {
   shared = Set.of(other.passes.map(pass => pass.number))
   var moves = List<Move>()
   while lap.any(mark => not shared.has(mark.number)) {
     extras = edges(lap).filter(((a, b)) => not shared.has(a.number) and not shared.has(b.number))
-    (from, to) = try extras.first_where(((a, b)) => a.number == b.number or is_poke(a, b, extras))
+    poke = extras.first_where(((a, b)) => is_poke(a, b, extras))
+    if poke is none and moves.has(:twist) { return none }
+    (from, to) = try (poke else extras.first_where(((a, b)) => a.number == b.number))
     moves.push(if from.number == to.number { :twist } else { :poke })
     lap.retain(mark => mark.number != from.number and mark.number != to.number)
   }

@@ -10,7 +10,10 @@ expect moves("U4+ {trefoil} O4+", trefoil) == [:twist]
 expect moves("O1+ O2- U2- U1+", "") == [:poke]
 expect moves(trefoil, "O4+ O5- O1+ U2+ O3+ U4+ U5- U1+ O2+ U3+") == [:poke]
 
-test "pulling a clasp apart is no move" { expect moves(trefoil, "U2+ O2+") is none }
+test "pulling a clasp apart is no move, even if it looks like two twists" {
+  expect moves(trefoil, "U2+ O2+") is none
+  expect moves("O1- U2- O2- U1-", "") is none
+}
 
 test "a triangle can slide only if one of its strands is on top" {
   expect moves("O1+ O2- O3+ U1+ U2- U3+", "O2- O1+ U1+ O3+ U3+ U2-") == [:slide]

@@ -1,0 +1,63 @@
+import ../geometry/shapes
+import ../knot/coloring
+import ../knot/gauss { Code }
+import ../knot/jones
+import ../knot/moves { Move }
+import ./link
+import ./reading { Reading }
+
+fn code(outcome: Outcome) -> Text? { Reading(outcome.diagram).code?.text() }
+
+fn only(move: Move) -> Events { Events { moves: Set.of([move]) } }
+
+test "a strand that's pulled across another goes over it or under it, as asked" {
+  waist = Diagram(shapes.waist(60))
+  over = move_point(waist, 2, Point(450, 400), Rope {})
+  expect code(over) == "O1- O2+ U2+ U1-" and over.events == only(:poke)
+  expect code(move_point(waist, 2, Point(450, 400), Rope { goes_over: false })) == "U1+ U2- O2- O1+"
+  expect move_point(over.diagram, 2, Point(450, 270), Rope {}).diagram == waist
+}
+
+test "crossings keep their numbers and their choices through a long drag" {
+  outcome = move_point(Diagram(shapes.trefoil).flipped([2]), 4, Point(870, 330), Rope {})
+  expect code(outcome) == "O1+ O2- O3+ U1+ U2- U3+" and outcome.events == Events {}
+}
+
+test "crossings outlast a stop at an exact triple crossing" {
+  start = Diagram(shapes.propeller(-40)).flipped([1])
+  expect Code(start.crossings).text() == "U1+ O1+ O2- U2- O3- U3-"
+  stopped = move_point(start, 0, Point(450, 330), Rope {})
+  expect code(stopped) is none
+  expect code(move_point(stopped.diagram, 0, Point(450, 370), Rope {})) == "U3- O2- O1+ O3- U2- U1+"
+  expect move_point(start, 0, Point(450, 370), Rope {}).events == only(:slide)
+  expect move_point(stopped.diagram, 0, Point(450, 290), Rope {}).diagram.in_travel_order()
+    == start.in_travel_order()
+}
+
+test "pulling a clasp apart cuts the rope, unless it's solid" {
+  clasp = Diagram(shapes.waist(-70))
+  apart = move_point(clasp, 2, Point(450, 250), Rope {})
+  expect code(apart) == "" and apart.events.has_cut
+
+  held = move_point(clasp, 2, Point(450, 250), Rope { is_solid: true })
+  expect held.is_blocked and held.diagram.crossings.all.size == 2
+  expect 330 <= held.diagram.points[2].y <= 336
+}
+
+fn expect_same_knot(a: Diagram, b: Diagram) {
+  (before, after) = (Code(a.crossings), Code(b.crossings))
+  expect jones.of(before) == jones.of(after)
+  expect (coloring.find(before) is none) == (coloring.find(after) is none)
+
+  // What was tracked is also what's found by starting afresh from the points.
+  expect link.parse(link.write(b))?.in_travel_order() == b.in_travel_order()
+}
+
+test "no drags of a solid rope change the knot" (drags: [(u8, Point, Bool); 3]) {
+  set_time_limit(120s)
+  var diagram = Diagram(shapes.trefoil)
+  for (which, target, goes_over) in drags {
+    diagram = move_point(diagram, which % 6, target, Rope { goes_over, is_solid: true }).diagram
+    expect_same_knot(Diagram(shapes.trefoil), diagram)
+  }
+}

@@ -1,0 +1,58 @@
+// Follows the crossings while a curve changes shape. However far it has to go, it goes in steps
+// that are small enough for one thing to happen at a time.
+import ../geometry/curve { Curve }
+import ../geometry/spline { Span }
+import ../knot/crossings { Crossings }
+import ../knot/gauss { Code }
+import ../knot/moves { Move }
+import ./matching { Pull }
+
+const longest_step = 8.0
+
+// After this many halvings, a step is about a ten-thousandth of a unit.
+const most_halvings = 16
+
+// What happened on the way. `has_cut` is true if something did that wasn't a Reidemeister move.
+pub data Events { moves: Set<Move> = Set(), has_cut: Bool = false }
+
+pub fn Events.add(edit self, other: Events) {
+  for move in other.moves { @moves.add(move) }
+  if other.has_cut { @has_cut = true }
+}
+
+pub data Tracker { curve: Curve, crossings: Crossings, pull: Pull, events: Events = Events {} }
+
+// Bends each span of the current shape into the same span of the new one.
+pub fn Tracker.bend(edit self, from: [Span], to: [Span], halvings: Int = 0) {
+  require from.size == to.size
+
+  is_long = spline.farthest_shift(from, to) > longest_step
+  if not is_long {
+    step = @step_to(to)
+    if step.is_simple() or halvings == most_halvings {
+      @accept(step)
+      return
+    }
+  }
+
+  middle = spline.halfway(from, to)
+  deeper = if is_long { 0 } else { halvings + 1 }
+  @bend(from, middle, halvings: deeper)
+  @bend(middle, to, halvings: deeper)
+}
+
+data Step { curve: Curve, crossings: Crossings, moves: List<Move>? }
+
+fn Step.is_simple(self) -> Bool { @moves is some(made) and made.size <= 1 }
+
+fn Tracker.step_to(self, spans: [Span]) -> Step {
+  curve = Curve(spans)
+  crossings = matching.carry_over(@crossings, curve, @pull)
+  Step { moves: moves.between(Code(@crossings), Code(crossings)), curve, crossings }
+}
+
+fn Tracker.accept(edit self, take step: Step) {
+  @events.add(Events { moves: Set.of(step.moves else []), has_cut: step.moves is none })
+  @curve = step.curve
+  @crossings = step.crossings
+}
