@@ -1,4 +1,5 @@
 import ./views/readout { Readout }
+import ./views/notice { Notice }
 import ./views/paper { Paper }
 
 view Page() {
@@ -8,7 +9,7 @@ view Page() {
       <h1>"Knot Diagram Sketcher"</h1>
     </header>
     <main>
-      <div class="bench"><Paper/></div>
+      <div class="bench"><Paper/><Notice/></div>
       <Readout/>
     </main>
   </div>

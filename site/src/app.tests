@@ -1,5 +1,5 @@
 import test_tabs { open_tab }
-import ./screen { code, colors, figures }
+import ./screen { code, colors, figures, headline, plain_hint }
 
 with test_tabs
 
@@ -19,4 +19,17 @@ test "clicking a crossing puts the other strand on top, and so does Enter" {
   tab.press_in("Crossing 1", "enter")
   tab.press_in("Crossing 3", "space")
   expect figures(tab) == ["3", "−3", "Yes"]
+}
+
+test "an edit is warned of just when it changes the answer" {
+  tab = open_tab("/")
+  expect headline(tab) == plain_hint
+  tab.click("Crossing 1")
+  expect headline(tab) == "No longer three-colorable."
+  tab.click("Crossing 2")
+  expect headline(tab) == plain_hint
+  tab.click("Crossing 3")
+  expect headline(tab) == "Now three-colorable."
+  tab.click("Undo that")
+  expect figures(tab) == ["3", "−1", "No"] and headline(tab) == plain_hint
 }

@@ -10,3 +10,8 @@ pub fn figures(tab: BrowserTab) -> List<Text> { tab.texts(css(".figures dd")) }
 pub fn colors(tab: BrowserTab) -> List<Int> {
   ["blue", "red", "gold"].map(color => tab.count(css(".rope .{color}")))
 }
+
+// The bold words in the line below the drawing.
+pub fn headline(tab: BrowserTab) -> Text { tab.texts(css(".notice strong")).join("") }
+
+pub const plain_hint = "Drag the rope, or one of its points."

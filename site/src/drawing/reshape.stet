@@ -1,7 +1,9 @@
 // The edits that change a diagram's control points.
 import ../geometry/sheet { Point }
-import ../geometry/spline { spans_through }
-import ./diagram { Diagram }
+import ../geometry/curve { Curve, Place }
+import ../geometry/spline { Span, spans_through }
+import ../knot/crossings { Crossings }
+import ./diagram { Diagram, fewest_points, most_points }
 import ./matching { Pull }
 import ./tracking { Events, Tracker }
 
@@ -32,32 +34,82 @@ pub fn move_point(diagram: Diagram, index: Int, target: Point, rope: Rope) -> Ou
 fn nudge(diagram: Diagram, index: Int, point: Point, rope: Rope) -> Outcome {
   var points = diagram.points
   points[index] = point
-  var tracker = tracker_for(diagram, Pull {
-    parameter: F64(index),
-    span_count: points.size,
-    goes_over: rope.goes_over,
-  })
-
-  tracker.bend(spans_through(diagram.points), spans_through(points))
-  conclude(diagram, points, tracker, rope)
+  bend(diagram, points, spans_through(diagram.points), spans_through(points), index, rope)
 }
 
-fn tracker_for(diagram: Diagram, pull: Pull) -> Tracker {
-  Tracker { curve: diagram.curve, crossings: diagram.crossings, pull }
+// The index that a point gets if it's inserted at this place on the curve.
+pub fn index_for(diagram: Diagram, place: Place) -> Int {
+  place.parameter.to_int_clamped(0, diagram.points.size - 1) + 1
 }
 
-fn conclude(
-  before: Diagram,
-  take points: List<Point>,
-  take tracker: Tracker,
+pub fn insert_point(diagram: Diagram, place: Place, rope: Rope) -> Outcome {
+  require diagram.points.size < most_points
+
+  index = index_for(diagram, place)
+  var points = diagram.points
+  points.insert(index, Point.nearest(place.spot))
+  from = spline.split(spans_through(diagram.points), index - 1, place.parameter - F64(index - 1))
+  bend(diagram, points, from, spans_through(points), index, rope)
+}
+
+pub fn remove_point(diagram: Diagram, index: Int, rope: Rope) -> Outcome {
+  require diagram.points.size > fewest_points
+
+  if index == 0 {
+    outcome = remove_point(starting_at(diagram, 1), diagram.points.size - 1, rope)
+    return if outcome.is_blocked { Outcome { diagram, is_blocked: true } } else { outcome }
+  }
+
+  var points = diagram.points
+  removed = points.remove(index).spot()
+  behind = removed.distance(points[index - 1].spot()) + 1.0
+  ahead = removed.distance(points[index % points.size].spot()) + 1.0
+  to = spline.split(spans_through(points), index - 1, behind / (behind + ahead))
+  bend(diagram, points, spans_through(diagram.points), to, index, rope)
+}
+
+// `from` and `to` are the diagram's shape and that of `points`, cut into equally many spans.
+fn bend(
+  diagram: Diagram,
+  points: List<Point>,
+  from: [Span],
+  to: [Span],
+  pulled: Int,
   rope: Rope,
 ) -> Outcome {
-  if rope.is_solid and tracker.events.has_cut {
-    return Outcome { diagram: before, is_blocked: true }
+  pull = Pull { parameter: F64(pulled), span_count: from.size, goes_over: rope.goes_over }
+  var tracker = Tracker { curve: diagram.curve, crossings: diagram.crossings, pull }
+  if from.size != diagram.points.size { tracker.recut(from) }
+  tracker.bend(from, to)
+  if to.size != points.size { tracker.recut(spans_through(points)) }
+
+  if rope.is_solid and tracker.events.has_cut { return Outcome { diagram, is_blocked: true } }
+  bent = Diagram { points, curve: tracker.curve, crossings: tracker.crossings }
+  Outcome { diagram: bent, events: tracker.events }
+}
+
+// The same picture, with its code read from another point.
+pub fn starting_at(diagram: Diagram, index: Int) -> Diagram {
+  segments = diagram.curve.segments
+  start = segments[segments.partition_point(segment => segment.start.parameter < F64(index))].start
+  retraced(diagram, diagram.points[index..] + diagram.points[..index], along => along - start.along)
+}
+
+// The same picture, traveled the other way from the same point.
+pub fn reversed(diagram: Diagram) -> Diagram {
+  retraced(diagram, diagram.points[..1] + diagram.points[1..].reversed(), along => -along)
+}
+
+fn retraced(diagram: Diagram, take points: List<Point>, new_distance: fn(F64) -> F64) -> Diagram {
+  var expected = Crossings()
+  for crossing in diagram.crossings.all {
+    var moved = crossing
+    moved.meeting.first.along = new_distance(crossing.meeting.first.along)
+    moved.meeting.second.along = new_distance(crossing.meeting.second.along)
+    expected.add(moved)
   }
 
-  Outcome {
-    diagram: Diagram { points, curve: tracker.curve, crossings: tracker.crossings },
-    events: tracker.events,
-  }
+  curve = Curve(spans_through(points))
+  pull = Pull { parameter: 0.0, span_count: points.size, goes_over: true }
+  Diagram { crossings: matching.carry_over(expected, curve, pull), points, curve }
 }

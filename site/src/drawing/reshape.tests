@@ -61,3 +61,53 @@ test "no drags of a solid rope change the knot" (drags: [(u8, Point, Bool); 3]) 
     expect_same_knot(Diagram(shapes.trefoil), diagram)
   }
 }
+
+const flipped_trefoil = "O1+ O2- O3+ U1+ U2- U3+"
+
+test "a point can be added anywhere and taken out again, without disturbing the crossings" {
+  start = Diagram(shapes.trefoil).flipped([2])
+  place = start.curve.at(start.curve.length * F64(each(1..20)) / 20.3)
+  added = insert_point(start, place, Rope {})
+  expect code(added) == flipped_trefoil and added.diagram.points.size == 7
+  expect remove_point(added.diagram, index_for(start, place), Rope {}).diagram.in_travel_order()
+    == start.in_travel_order()
+}
+
+test "a solid trefoil is still a trefoil, whichever points are removed" {
+  var diagram = Diagram(shapes.trefoil)
+  for index in [each(0..6), each(0..5)] {
+    outcome = remove_point(diagram, index, Rope { is_solid: true })
+    expect outcome.is_blocked == (outcome.diagram == diagram)
+    expect_same_knot(diagram, outcome.diagram)
+    diagram = outcome.diagram
+  }
+}
+
+test "moving the start rotates the code, and turning round reverses it" {
+  start = Diagram(shapes.trefoil).flipped([2])
+  expect Code(starting_at(start, 2).crossings).text() == "O3+ U1+ U2- U3+ O1+ O2-"
+  expect Code(reversed(start).crossings).text() == "U3+ U2- U1+ O3+ O2- O1+"
+}
+
+test "turning round never changes the picture" (points: [Point; 7], flips: List<Int>) {
+  start = Diagram(points.map(point => point)).flipped(flips)
+  forward = Reading(start).code else return
+  backward = Code(reversed(start).crossings)
+  expect backward.passes.map(pass => pass.text())
+    == forward.passes.reversed().map(pass => pass.text())
+}
+
+test "turning round adds no loop between two points that coincide" {
+  twice = Point(71, 71)
+  start = Diagram([
+    Point(38, 24),
+    Point(24, 24),
+    Point(52, 38),
+    Point(95, 72),
+    Point(24, 60),
+    twice,
+    twice,
+  ])
+  forward = Code(start.crossings).passes.map(pass => pass.text())
+  expect Code(reversed(start).crossings).passes.map(pass => pass.text()) == forward.reversed()
+}

@@ -41,6 +41,9 @@ pub fn Tracker.bend(edit self, from: [Span], to: [Span], halvings: Int = 0) {
   @bend(middle, to, halvings: deeper)
 }
 
+// Goes over to other spans that make the same shape.
+pub fn Tracker.recut(edit self, spans: [Span]) { @accept(@step_to(spans)) }
+
 data Step { curve: Curve, crossings: Crossings, moves: List<Move>? }
 
 fn Step.is_simple(self) -> Bool { @moves is some(made) and made.size <= 1 }

@@ -10,7 +10,8 @@ pub data Span { start: Vector, start_handle: Vector, end_handle: Vector, end: Ve
 // has to have the same crossings in all of them.
 pub fn spans_through(points: [Point]) -> List<Span> {
   count = points.size
-  spots = List.filled_by(count, i => points[i].spot().plus(tie_breaker(i)))
+  var spots = points.map(point => point.spot())
+  for rank, index in standard_order(points) { spots[index] = spots[index].plus(tie_breaker(rank)) }
   headings = List.filled_by(count, i => {
     heading(spots[(i + count - 1) % count], spots[i], spots[(i + 1) % count])
   })
@@ -28,10 +29,26 @@ pub fn spans_through(points: [Point]) -> List<Span> {
 
 // Control points are on a grid, so they often coincide or line up exactly. Moving each by a
 // different, invisible amount means that two strands always either cross or miss.
-fn tie_breaker(index: Int) -> Vector {
-  n = F64(index + 1)
+fn tie_breaker(rank: Int) -> Vector {
+  n = F64(rank + 1)
   (x, y) = (n * n * 0.7548776662, n * n * n * 0.5698402910)
   Vector(x - x.floor(), y - y.floor()).times(0.02)
+}
+
+// The points' indexes in an order that doesn't depend on where the curve starts or which way it
+// goes, so that changing either leaves it exactly where it was.
+fn standard_order(points: [Point]) -> List<Int> {
+  pairs = points.map(point => (point.x, point.y))
+  leftmost = pairs.min()
+  var orders = List<List<Int>>()
+  for start, pair in pairs {
+    if pair != leftmost { continue }
+    for step in [1, -1] {
+      orders.push(List.filled_by(pairs.size, i => (start + step * i).floor_mod(pairs.size)))
+    }
+  }
+
+  orders.min_by(order => order.map(index => pairs[index])) else []
 }
 
 // The direction in which the circle through three points passes the middle one.
@@ -83,4 +100,18 @@ pub fn farthest_shift(from: [Span], to: [Span]) -> F64 {
   }
 
   farthest
+}
+
+// The same shape with one more span, made by cutting the one at `index` where it has got to `t`.
+pub fn split(spans: [Span], index: Int, t: F64) -> List<Span> {
+  span = spans[index]
+  early = span.start.toward(span.start_handle, t)
+  middle = span.start_handle.toward(span.end_handle, t)
+  late = span.end_handle.toward(span.end, t)
+  halves = [
+    Span { ..span, start_handle: early, end_handle: early.toward(middle, t), end: span.at(t) },
+    Span { ..span, start: span.at(t), start_handle: middle.toward(late, t), end_handle: late },
+  ]
+
+  spans[..index] + halves + spans[index + 1..]
 }

@@ -1,0 +1,58 @@
+// A diagram, and what the latest edit did to it.
+import ./diagram { Diagram }
+import ./reading { Reading }
+import ./reshape { Outcome }
+import ./tracking { Events }
+
+// `earlier_answer` is whether the drawing was three-colorable when it last had a code, before the
+// latest edit began.
+pub type Draft {
+  pub readonly diagram: Diagram,
+  pub readonly reading: Reading,
+  pub readonly earlier_answer: Bool? = none,
+  pub readonly events: Events = Events {},
+  pub readonly is_blocked: Bool = false,
+}
+  // The code that's shown is never that of an older drawing.
+  claim identical(@reading, Reading(@diagram))
+
+pub fn Draft.new(take diagram: Diagram) -> Draft {
+  claim not result.has_changed_answer()
+
+  Draft { reading: Reading(diagram), diagram }
+}
+
+// The draft after a new edit.
+pub fn Draft.edited(self, take outcome: Outcome) -> Draft {
+  claim identical(result.diagram, outcome.diagram)
+  claim if @reading.is_colorable() is some(before)
+      and result.reading.is_colorable() is some(after) {
+    result.has_changed_answer() == (before != after)
+  }
+
+  // A change can't slip by unnoticed through drawings that have no code.
+  claim result.earlier_answer
+    == if @reading.code is none { @earlier_answer } else { @reading.is_colorable() }
+
+  Draft {
+    reading: Reading(outcome.diagram),
+    diagram: outcome.diagram,
+    earlier_answer: @reading.is_colorable() else @earlier_answer,
+    events: outcome.events,
+    is_blocked: outcome.is_blocked,
+  }
+}
+
+// The draft after more of the same edit, such as the next motion of a drag.
+pub fn Draft.continued(self, take outcome: Outcome) -> Draft {
+  claim result.earlier_answer == @earlier_answer
+
+  outcome.events.add(@events)
+  Draft { ..@edited(outcome), earlier_answer: @earlier_answer }
+}
+
+pub fn Draft.has_changed_answer(self) -> Bool {
+  claim result == (@earlier_answer is some(before) and @reading.is_colorable() == some(not before))
+
+  @earlier_answer is some(before) and @reading.is_colorable() is some(now) and before != now
+}

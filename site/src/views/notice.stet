@@ -1,0 +1,46 @@
+// The line below the drawing, which says whatever matters most just now.
+import icons { Icon }
+import ../editor
+import ../geometry/flaws { Flaw }
+
+pub view Notice() {
+  <div class="notice" role="status">
+    if editor.draft.has_changed_answer() {
+      <ChangedAnswer/>
+    } else if editor.reading.flaws.first() is some(flaw) {
+      <Unreadable flaw={flaw}/>
+    } else {
+      <div>
+        <Icon name={icons.hand}/>
+        <p>
+          <strong>"Drag the rope, or one of its points. "</strong>
+          "Click a crossing to put the other strand on top."
+        </p>
+      </div>
+    }
+  </div>
+}
+
+view ChangedAnswer() {
+  <div class="changed">
+    <Icon name={icons.triangle_alert}/>
+    <p>
+      <strong>
+        if editor.reading.coloring is none {
+          "No longer three-colorable. "
+        } else {
+          "Now three-colorable. "
+        }
+      </strong>
+      "The answer has changed, so this is a different knot."
+    </p>
+    <button class="small" on.click={editor.undo()}>"Undo that"</button>
+  </div>
+}
+
+view Unreadable(flaw: Flaw) {
+  <div class="unreadable">
+    <Icon name={icons.circle_dashed}/>
+    <p><strong>"{flaw.kind.label}. "</strong>{flaw.kind.advice}</p>
+  </div>
+}
