@@ -1,3 +1,4 @@
+import widgets/toasts
 import ./views/readout { Readout }
 import ./views/notice { Notice }
 import ./views/paper { Paper }
@@ -12,5 +13,6 @@ view Page() {
       <div class="bench"><Paper/><Notice/></div>
       <Readout/>
     </main>
+    <toasts.ToastList/>
   </div>
 }

@@ -1,25 +1,106 @@
 // The drawing that's open, and every way to change it.
 import extra/undo { History }
+import widgets/toasts
+import ./drawing/diagram { fewest_points, most_points }
 import ./drawing/draft { Draft }
 import ./drawing/figure { Figure }
 import ./drawing/link
-import ./drawing/reshape { Outcome }
+import ./drawing/picking { Part }
+import ./drawing/reshape { Outcome, Rope }
+import ./geometry/curve { Place }
+import ./geometry/sheet { Point }
+import ./geometry/vector { Vector }
 
-const trefoil = "450.75_532.412_199.510_450.270_701.510_368.413~1_2_3"
+const trefoil = "565.110_552.427_284.596_170.397_450.250_730.397_616.596_348.427_335.110~1_2_3"
+
+// `origin` is where the point was when it was picked up.
+data Drag { index: Int, origin: Vector, before: Draft }
 
 pub var draft = Draft(link.parse(trefoil) else panic("the trefoil is a good link"))
 pub var history = History<Draft>.new(max_steps: 200)
+pub var rope = Rope {}
+pub var selected: Int? = none
+var drag: Drag? = none
 
 pub live diagram = @draft.diagram
 pub live reading = @draft.reading
 pub live figure = Figure(@diagram, @reading.coloring)
+pub live is_dragging = @drag is not none
 
-// Makes an edit as one step for Undo.
+// Makes an edit as one step for Undo. A key can cause one in the middle of a drag, which ends that.
 fn apply(take outcome: Outcome) {
+  end_drag()
   if outcome.diagram != @diagram { @history.record(@draft) }
   @draft = @draft.edited(outcome)
 }
 
 pub fn flip(number: Int) { apply(Outcome { diagram: @diagram.flipped([number]) }) }
 
-pub fn undo() { @history.undo(edit @draft) }
+pub fn select(index: Int?) { @selected = index }
+
+pub fn add_point(place: Place) {
+  if not has_room_for_point() { return }
+  index = reshape.index_for(@diagram, place)
+  apply(reshape.insert_point(@diagram, place, @rope))
+  if not @draft.is_blocked { @selected = index }
+}
+
+fn has_room_for_point() -> Bool {
+  if @diagram.points.size < most_points { return true }
+  toasts.show("A curve can't have more than {most_points} points.")
+  false
+}
+
+pub fn remove_point(index: Int) {
+  if @diagram.points.size == fewest_points {
+    toasts.show("A curve needs at least {fewest_points} points.")
+    return
+  }
+
+  apply(reshape.remove_point(@diagram, index, @rope))
+  if not @draft.is_blocked { @selected = none }
+}
+
+// Begins a drag. Taking hold of the rope between two points adds one there.
+pub fn grab(part: Part) {
+  match part {
+    :point(index) => hold(index, Outcome { diagram: @diagram })
+    :rope(place) if has_room_for_point() => {
+      hold(reshape.index_for(@diagram, place), reshape.insert_point(@diagram, place, @rope))
+    }
+    else => {}
+  }
+}
+
+fn hold(index: Int, take outcome: Outcome) {
+  if not outcome.is_blocked {
+    @drag = Drag { index, origin: outcome.diagram.points[index].spot(), before: @draft }
+    @selected = index
+  }
+
+  @draft = @draft.edited(outcome)
+}
+
+// `offset` is the whole distance since the drag began.
+pub fn drag_by(offset: Vector) {
+  held = @drag else return
+  target = Point.nearest(held.origin.plus(offset))
+  @draft = @draft.continued(reshape.move_point(@diagram, held.index, target, @rope))
+}
+
+pub fn end_drag() {
+  held = @drag.take() else return
+  if held.before.diagram != @diagram { @history.record(held.before) }
+}
+
+pub fn cancel_drag() {
+  held = @drag.take() else return
+  @draft = held.before
+  @selected = none
+}
+
+pub fn undo() {
+  end_drag()
+  @history.undo(edit @draft)
+  @selected = none
+}

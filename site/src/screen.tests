@@ -15,3 +15,23 @@ pub fn colors(tab: BrowserTab) -> List<Int> {
 pub fn headline(tab: BrowserTab) -> Text { tab.texts(css(".notice strong")).join("") }
 
 pub const plain_hint = "Drag the rope, or one of its points."
+
+// Where a control point is drawn, as in "450,75". Points are numbered from 1.
+pub fn point(tab: BrowserTab, number: Int) -> Text {
+  ["cx", "cy"].filter_map(name => tab.attribute("Point {number}", name)).join(",")
+}
+
+pub fn move_to(tab: BrowserTab, x: Int, y: Int) { tab.point_at(css("#sheet"), F64(x), F64(y)) }
+
+// Presses at the first stop and moves through the others, without letting go.
+pub fn pull(tab: BrowserTab, stops: [(Int, Int)]) {
+  for index, (x, y) in stops {
+    move_to(tab, x, y)
+    if index == 0 { tab.pointer_down() }
+  }
+}
+
+pub fn drag(tab: BrowserTab, stops: [(Int, Int)]) {
+  pull(tab, stops)
+  tab.pointer_up()
+}

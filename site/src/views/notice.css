@@ -14,3 +14,4 @@ p { flex: 1; margin: 0; line-height: 1.35 }
 
 .changed { --tone: light-dark(#cc6a00, #ffb04d) }
 .unreadable { --tone: var(--flaw) }
+.same { --tone: light-dark(#2f8552, #6fcf97) }

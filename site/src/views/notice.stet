@@ -1,5 +1,6 @@
 // The line below the drawing, which says whatever matters most just now.
 import icons { Icon }
+import ../knot/moves { Move }
 import ../editor
 import ../geometry/flaws { Flaw }
 
@@ -9,6 +10,15 @@ pub view Notice() {
       <ChangedAnswer/>
     } else if editor.reading.flaws.first() is some(flaw) {
       <Unreadable flaw={flaw}/>
+    } else if editor.draft.events.has_cut {
+      <div>
+        <Icon name={icons.scissors}/>
+        <p>
+          <strong>"The rope passed through itself. "</strong>"This may be a different knot now."
+        </p>
+      </div>
+    } else if not editor.draft.events.moves.is_empty() {
+      <SameKnot/>
     } else {
       <div>
         <Icon name={icons.hand}/>
@@ -42,5 +52,15 @@ view Unreadable(flaw: Flaw) {
   <div class="unreadable">
     <Icon name={icons.circle_dashed}/>
     <p><strong>"{flaw.kind.label}. "</strong>{flaw.kind.advice}</p>
+  </div>
+}
+
+view SameKnot() {
+  live made = Move.all.filter(move => editor.draft.events.moves.has(move)).map(move => move.numeral)
+  live noun = if @made.size == 1 { "move" } else { "moves" }
+
+  <div class="same">
+    <Icon name={icons.check}/>
+    <p><strong>"Reidemeister {@noun} {@made.join(", ")}. "</strong>"It's still the same knot."</p>
   </div>
 }

@@ -22,6 +22,18 @@ text { text-anchor: middle; dominant-baseline: central; font-size: 18px; font-we
 .crossing:hover { fill-opacity: 0.12 }
 .crossing:focus-visible { stroke: var(--ink); stroke-width: 2 }
 
+.handle { fill: var(--paper); stroke: var(--ink); stroke-width: 2; outline: none; transition: r 100ms }
+.handle.start { fill: var(--ink) }
+.handle:hover { r: 10px }
+.handle.selected { r: 10px; stroke-width: 4 }
+
+.handle, .rope { cursor: grab }
+.dragging, .dragging * { cursor: grabbing }
+
+.flaw { fill: var(--flaw); fill-opacity: 0.13; stroke: var(--flaw); stroke-width: 2; stroke-dasharray: 6 5 }
+
 @media (width < 36rem) {
+  .handle { r: 12px; stroke-width: 3 }
+  .handle:hover, .handle.selected { r: 16px }
   text { font-size: 26px }
 }

@@ -2,6 +2,7 @@
 import ../drawing/figure { svg_points }
 import ../editor
 import ../geometry/sheet
+import ../pointer
 
 pub view Paper() {
   <div class="paper">
@@ -10,9 +11,17 @@ pub view Paper() {
       viewBox="0 0 {sheet.width} {sheet.height}"
       role="group"
       aria-label="Knot diagram"
+      tabindex="-1"
+      class.dragging={editor.is_dragging}
+      on.pointerdown={pointer.press(event)}
+      on.pointermove={pointer.move(event)}
+      on.pointerup={pointer.lift(event)}
+      on.pointercancel={pointer.cancel(event)}
     >
+      <FlawMarks/>
       <Rope/>
       <CrossingButtons/>
+      <Handles/>
     </svg>
   </div>
 }
@@ -29,8 +38,10 @@ view Rope() {
   }
 }
 
+// The paper itself handles the pointer. These are for the keyboard, and for a screen reader, whose
+// clicks have a count of 0.
 view CrossingButtons() {
-  for crossing in editor.diagram.crossings.all {
+  for crossing in editor.diagram.crossings.all.sorted_by(it => it.number) {
     <circle
       class="crossing"
       cx={crossing.meeting.spot().x}
@@ -39,9 +50,32 @@ view CrossingButtons() {
       role="button"
       tabindex="0"
       aria-label="Crossing {crossing.number}"
-      on.click={editor.flip(crossing.number)}
+      on.click={if event.click_count == 0 { editor.flip(crossing.number) }}
       on.keydown.enter={editor.flip(crossing.number)}
       on.keydown.space.prevent={editor.flip(crossing.number)}
     />
+  }
+}
+
+view Handles() {
+  for index, point in editor.diagram.points key index {
+    <circle
+      class="handle"
+      class.start={index == 0}
+      class.selected={editor.selected == index}
+      cx={point.x}
+      cy={point.y}
+      r="7"
+      role="button"
+      tabindex="0"
+      aria-label="Point {index + 1}"
+      on.focus={editor.select(index)}
+    />
+  }
+}
+
+view FlawMarks() {
+  for index, flaw in editor.reading.flaws key index {
+    <circle class="flaw" cx={flaw.spot.x} cy={flaw.spot.y} r="36"/>
   }
 }

@@ -1,0 +1,82 @@
+import test_tabs { css, open_tab, wait }
+import ./screen { code, colors, drag, figures, headline, move_to, point, pull }
+
+with test_tabs
+
+const trefoil = "O1+ U2+ O3+ U1+ O2+ U3+"
+
+test "crossings keep their numbers and their choices while a point is dragged" {
+  tab = open_tab("/")
+  tab.click("Crossing 2")
+  before = tab.attribute("Crossing 1", "cy")
+  pull(tab, [(730, 397), (780, 400), (860, 250)])
+  expect code(tab) == "O1+ O2- O3+ U1+ U2- U3+" and point(tab, 6) == "860,250"
+  expect tab.attribute("Crossing 1", "cy") != before
+  tab.pointer_up()
+  move_to(tab, 700, 100)
+  expect point(tab, 6) == "860,250"
+}
+
+test "a triple crossing has no code or coloring until it's separated" {
+  tab = open_tab("/")
+  drag(tab, [(450, 250), (450, 562)])
+  expect code(tab) is none and figures(tab) == [] and colors(tab) == [0, 0, 0]
+  expect headline(tab) == "Triple crossing." and tab.count(css(".flaw")) == 1
+  drag(tab, [(450, 562), (450, 625)])
+  expect figures(tab) == ["3", "+3", "No"] and tab.count(css(".flaw")) == 0
+}
+
+test "a strand that lies on top slides past a crossing without changing the knot" {
+  tab = open_tab("/")
+  tab.click("Crossing 1")
+  drag(tab, [(450, 250), (450, 625)])
+  expect code(tab) == "U2+ U1- O1- O3+ U3+ O2+" and headline(tab) == "Reidemeister move III."
+}
+
+test "pulling a clasp apart is warned of, even with a stop at the tangency" {
+  tab = open_tab("/")
+  drag(tab, [(450, 250), (450, 72)])
+  expect headline(tab) == "Tangency."
+  drag(tab, [(450, 72), (450, 30)])
+  expect code(tab) == "U2+ O2+" and headline(tab) == "No longer three-colorable."
+}
+
+test "dragging the rope adds a point, and dragging bare paper does nothing" {
+  tab = open_tab("/")
+  drag(tab, [(50, 50), (565, 110), (500, 200)])
+  expect tab.count(css(".handle")) == 9 and point(tab, 1) == "565,110"
+  drag(tab, [(618, 190), (700, 150)])
+  expect tab.count(css(".handle")) == 10 and code(tab) == trefoil
+}
+
+test "a point that's dragged off the paper stays on it" {
+  tab = open_tab("/")
+  drag(tab, [(730, 397), (1000, 397)])
+  expect point(tab, 6) == "876,397"
+}
+
+test "a double click adds a point to the rope, and another removes it" {
+  tab = open_tab("/")
+  for count in [10, 9] {
+    drag(tab, [(618, 190)])
+    drag(tab, [(618, 190)])
+    expect tab.count(css(".handle")) == count and code(tab) == trefoil
+    wait(1s)
+  }
+}
+
+test "a finger's drag is taken back if it's canceled, or a second finger lands" {
+  tab = open_tab("/")
+  paper = css("#sheet")
+  tab.finger_down(paper, 730.0, 397.0)
+  tab.finger_move(paper, 800.0, 400.0)
+  expect point(tab, 6) == "800,400"
+  if each(true, false) {
+    tab.cancel_touch()
+  } else {
+    tab.finger_down(paper, 565.0, 110.0, finger: 2)
+    tab.finger_move(paper, 400.0, 40.0, finger: 2)
+  }
+
+  expect point(tab, 6) == "730,397" and point(tab, 1) == "565,110"
+}
