@@ -1,5 +1,4 @@
 import ../geometry/shapes
-import ../geometry/sheet { Point }
 import ./reading { Reading }
 
 test "a loop with no crossings is one closed arc" {
@@ -28,13 +27,15 @@ fn read_picture(figure: Figure, diagram: Diagram) -> List<(Int, Bool)> {
   seen
 }
 
-test "a drawing that has a code is a picture of that code" (points: [Point; 7], flips: List<Int>) {
-  diagram = Diagram(points.map(point => point)).flipped(flips)
-  code = Reading(diagram).code else return
-  first_under = code.passes.find_where(pass => not pass.is_over) else return
-  written = code.passes.map(pass => (pass.number, pass.is_over))
-  expect read_picture(Figure(diagram, none), diagram)
-    == written[first_under + 1..] + written[..first_under + 1]
+test "a drawing that has a code is a picture of that code" (seed: u32, flips: List<Int>) {
+  for attempt in 0..20 {
+    diagram = Diagram(shapes.scattered(u64(Int(seed) * 20 + attempt), 7)).flipped(flips)
+    code = Reading(diagram).code else continue
+    first_under = code.passes.find_where(pass => not pass.is_over) else continue
+    written = code.passes.map(pass => (pass.number, pass.is_over))
+    expect read_picture(Figure(diagram, none), diagram)
+      == written[first_under + 1..] + written[..first_under + 1]
+  }
 }
 
 test "the trefoil's arcs have a color each, and the one at the start is blue" {

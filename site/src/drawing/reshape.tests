@@ -62,6 +62,16 @@ test "no drags of a solid rope change the knot" (drags: [(u8, Point, Bool); 3]) 
   }
 }
 
+test "a long drag that's reported as Reidemeister moves leaves the same knot" (seed: u64) {
+  set_time_limit(120s)
+  var diagram = Diagram(shapes.trefoil)
+  for index, target in shapes.scattered(seed, 4) {
+    outcome = move_point(diagram, index, target, Rope { goes_over: index % 2 == 0 })
+    if not outcome.events.has_cut { expect_same_knot(diagram, outcome.diagram) }
+    diagram = outcome.diagram
+  }
+}
+
 const flipped_trefoil = "O1+ O2- O3+ U1+ U2- U3+"
 
 test "a point can be added anywhere and taken out again, without disturbing the crossings" {

@@ -1,4 +1,5 @@
 // Control points for the tests.
+import random
 import ./sheet { Point }
 
 // A loop whose top and bottom are `width` apart at (450, 330). If that's negative, they cross
@@ -32,3 +33,9 @@ pub const trefoil: List<Point> = [
   Point(450, 75), Point(532, 412), Point(199, 510), Point(450, 270), Point(701, 510),
   Point(368, 412),
 ]
+
+// Generated points huddle in a corner, where a drawing seldom has a code. These are spread evenly.
+pub fn scattered(seed: u64, count: Size) -> List<Point> {
+  var generator = random.new(seed)
+  List.filled_by(count, _ => Point(generator.below(900), generator.below(660)))
+}

@@ -51,10 +51,11 @@ fn standard_order(points: [Point]) -> List<Int> {
   orders.min_by(order => order.map(index => pairs[index])) else []
 }
 
-// The direction in which the circle through three points passes the middle one.
+// The direction in which the curve passes a point. It leans toward the shorter chord, as a
+// centripetal Catmull-Rom spline does.
 fn heading(before: Vector, here: Vector, after: Vector) -> Vector {
   (arriving, leaving) = (here.minus(before), after.minus(here))
-  share = arriving.length() / (arriving.length() + leaving.length())
+  share = arriving.length().sqrt() / (arriving.length().sqrt() + leaving.length().sqrt())
   arriving.unit(fade_below: 8.0).toward(leaving.unit(fade_below: 8.0), share).unit(fade_below: 0.3)
 }
 
