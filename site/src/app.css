@@ -2,7 +2,7 @@
   /* The paper is as large as it can be with the whole bench in the window. */
   --bench-width: max(38rem, (100dvh - 12.5rem) * 900 / 660);
 
-  max-width: calc(var(--bench-width) + 38rem);
+  max-width: calc(var(--bench-width) + 36rem);
   margin-inline: auto;
   padding: 0 1rem 1rem;
 }
@@ -12,7 +12,7 @@ h1 { flex: 1; margin: 0; font-size: 1.4rem; line-height: 1.1 }
 
 main {
   display: grid;
-  grid-template-columns: minmax(0, var(--bench-width)) minmax(21rem, 1fr);
+  grid-template-columns: 5.5rem minmax(0, var(--bench-width)) minmax(21rem, 1fr);
   gap: 1rem;
   align-items: start;
 }

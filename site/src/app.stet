@@ -1,5 +1,6 @@
 import widgets/toasts
 import ./views/readout { Readout }
+import ./views/gallery { Gallery }
 import ./views/notice { Notice }
 import ./views/paper { Paper }
 
@@ -10,6 +11,7 @@ view Page() {
       <h1>"Knot Diagram Sketcher"</h1>
     </header>
     <main>
+      <Gallery/>
       <div class="bench"><Paper/><Notice/></div>
       <Readout/>
     </main>

@@ -33,3 +33,11 @@ test "an edit is warned of just when it changes the answer" {
   tab.click("Undo that")
   expect figures(tab) == ["3", "−1", "No"] and headline(tab) == plain_hint
 }
+
+test "opening an example is no edit, so it brings no warning" {
+  tab = open_tab("/")
+  tab.click("Figure-eight")
+  expect figures(tab) == ["4", "0", "No"] and headline(tab) == plain_hint
+  tab.click("Unknot")
+  expect figures(tab) == ["0", "0", "No"]
+}

@@ -1,22 +1,20 @@
 // The drawing that's open, and every way to change it.
 import extra/undo { History }
 import widgets/toasts
-import ./drawing/diagram { fewest_points, most_points }
+import ./drawing/diagram { Diagram, fewest_points, most_points }
 import ./drawing/draft { Draft }
 import ./drawing/figure { Figure }
-import ./drawing/link
+import ./drawing/examples { Example }
 import ./drawing/picking { Part }
 import ./drawing/reshape { Outcome, Rope }
 import ./geometry/curve { Place }
 import ./geometry/sheet { Point }
 import ./geometry/vector { Vector }
 
-const trefoil = "565.110_552.427_284.596_170.397_450.250_730.397_616.596_348.427_335.110~1_2_3"
-
 // `origin` is where the point was when it was picked up.
 data Drag { index: Int, origin: Vector, before: Draft }
 
-pub var draft = Draft(link.parse(trefoil) else panic("the trefoil is a good link"))
+pub var draft = Draft(Example.trefoil.diagram())
 pub var history = History<Draft>.new(max_steps: 200)
 pub var rope = Rope {}
 pub var selected: Int? = none
@@ -32,6 +30,14 @@ fn apply(take outcome: Outcome) {
   end_drag()
   if outcome.diagram != @diagram { @history.record(@draft) }
   @draft = @draft.edited(outcome)
+}
+
+// Another drawing isn't an edit of this one, so it brings no warning. Undo still goes back.
+pub fn open(take other: Diagram) {
+  end_drag()
+  if other != @diagram { @history.record(@draft) }
+  @draft = Draft(other)
+  @selected = none
 }
 
 pub fn flip(number: Int) { apply(Outcome { diagram: @diagram.flipped([number]) }) }

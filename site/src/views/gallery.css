@@ -1,0 +1,22 @@
+.gallery { display: grid; gap: 0.25rem }
+
+button {
+  display: grid;
+  justify-items: center;
+  gap: 0.1rem;
+  padding: 0.45rem 0.2rem;
+  border-radius: 10px;
+  color: var(--muted-foreground);
+  font-size: 0.75rem;
+  white-space: nowrap;
+  outline-offset: -2px;
+}
+
+button:hover { background: var(--paper); color: var(--ink) }
+svg { width: 4.4rem; height: auto; fill: none; stroke: var(--ink); stroke-width: 20; stroke-linejoin: round }
+
+@media (width < 62rem) {
+  .gallery { grid-auto-flow: column; overflow-x: auto }
+  svg { width: 3.4rem }
+  button { padding-inline: 0.45rem }
+}

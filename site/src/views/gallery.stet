@@ -1,0 +1,25 @@
+import ../drawing/examples { Example }
+import ../drawing/figure { Figure, svg_points }
+import ../editor
+import ../geometry/sheet
+import ../geometry/vector { Vector }
+
+pub view Gallery() {
+  <div class="gallery" role="group" aria-label="Examples">
+    for example in Example.all {
+      <button class="plain" on.click={editor.open(example.diagram())}>
+        <svg viewBox="0 0 {sheet.width} {sheet.height}" aria-hidden="true">
+          for index, arc in Figure(example.diagram(), none).arcs key index {
+            <polyline points={svg_points(shortened(arc.spots))}/>
+          }
+        </svg>
+        {example.title}
+      </button>
+    }
+  </div>
+}
+
+// At a thumbnail's size, the breaks have to be wider to be seen.
+fn shortened(spots: [Vector]) -> [Vector] {
+  if spots.first() == spots.last() or spots.size < 14 { spots } else { spots[6..spots.size - 6] }
+}
