@@ -11,6 +11,7 @@
   --blue: light-dark(#2470b8, #5ba4ea);
   --red: light-dark(#cf4436, #f0705f);
   --gold: light-dark(#dfa012, #f3cb55);
+  --lit: light-dark(#dcdde0, #3c3f48);
   --flaw: light-dark(#a626a4, #e888e6);
 }
 

@@ -20,6 +20,9 @@ pub var rope = Rope {}
 pub var selected: Int? = none
 var drag: Drag? = none
 
+// The crossing that's being pointed at, in the picture, the code or the list.
+pub var highlighted: Int? = none
+
 pub live diagram = @draft.diagram
 pub live reading = @draft.reading
 pub live figure = Figure(@diagram, @reading.coloring)
@@ -43,6 +46,8 @@ pub fn open(take other: Diagram) {
 pub fn flip(number: Int) { apply(Outcome { diagram: @diagram.flipped([number]) }) }
 
 pub fn select(index: Int?) { @selected = index }
+
+pub fn highlight(number: Int?) { @highlighted = number }
 
 pub fn add_point(place: Place) {
   if not has_room_for_point() { return }

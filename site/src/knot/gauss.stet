@@ -1,5 +1,6 @@
 // The signed Gauss code, which is what a traveler meets in one lap of the curve. The other codes
 // and the invariants are all worked out from it.
+import fields
 import ./crossings { Crossing, Crossings }
 
 // One trip through a crossing, at a distance `along` the curve.
@@ -52,6 +53,7 @@ fn passes_through(crossing: Crossing) -> List<Pass> {
 
 // A crossing as the code sees it. `over` and `under` are the indexes of its two passes.
 pub data Visits { key number: Int, is_positive: Bool, over: Int, under: Int }
+pub Visits is fields.Fields
 
 // Lists the crossings in the order that a traveler first reaches them.
 pub fn Code.visits(self) -> List<Visits> {

@@ -19,7 +19,7 @@ polyline {
 text { text-anchor: middle; dominant-baseline: central; font-size: 18px; font-weight: 600 }
 
 .crossing { fill: var(--ink); fill-opacity: 0; cursor: pointer; outline: none; transition: fill-opacity 120ms }
-.crossing:hover { fill-opacity: 0.12 }
+.crossing.lit { fill-opacity: 0.16 }
 .crossing:focus-visible { stroke: var(--ink); stroke-width: 2 }
 
 .handle { fill: var(--paper); stroke: var(--ink); stroke-width: 2; outline: none; transition: r 100ms }

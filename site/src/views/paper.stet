@@ -44,6 +44,7 @@ view CrossingButtons() {
   for crossing in editor.diagram.crossings.all.sorted_by(it => it.number) {
     <circle
       class="crossing"
+      class.lit={editor.highlighted == crossing.number}
       cx={crossing.meeting.spot().x}
       cy={crossing.meeting.spot().y}
       r="18"
@@ -51,6 +52,8 @@ view CrossingButtons() {
       tabindex="0"
       aria-label="Crossing {crossing.number}"
       on.click={if event.click_count == 0 { editor.flip(crossing.number) }}
+      on.pointerenter={editor.highlight(crossing.number)}
+      on.pointerleave={editor.highlight(none)}
       on.keydown.enter={editor.flip(crossing.number)}
       on.keydown.space.prevent={editor.flip(crossing.number)}
     />

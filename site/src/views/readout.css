@@ -16,3 +16,9 @@ dt { color: var(--muted-foreground); font-size: 0.8rem }
   border-radius: 50%;
   background: conic-gradient(var(--blue) 120deg, var(--red) 0 240deg, var(--gold) 0);
 }
+
+.facts { display: grid; gap: 0.2rem }
+.facts div { display: grid; grid-template-columns: 8rem 1fr; align-items: baseline }
+.facts dd { font: 1.05rem / 1.35 var(--font-heading); font-variant-numeric: lining-nums }
+
+.no-code h2 { color: var(--flaw) }

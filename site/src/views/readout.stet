@@ -1,31 +1,65 @@
 // What the page has worked out about the drawing.
 import ../editor
+import ../knot/catalog
 import ../knot/gauss { Code }
+import ../knot/jones
+import ./codes { Codes }
+import ./crossing_list { CrossingList }
 
 pub view Readout() {
   <div class="readout">
     if editor.reading.code is some(code) {
-      <Invariants code={code}/>
-      <section><h2>"Gauss code"</h2><code id="code">{code.text()}</code></section>
+      <section aria-label="Invariants"><Figures/><Jones code={code}/></section>
+      <Codes code={code}/>
+      <CrossingList code={code}/>
+    } else {
+      <NoCode/>
     }
   </div>
 }
 
-view Invariants(code: Code) {
-  <section aria-label="Invariants">
-    <dl class="figures">
-      <div><dt>"Crossings"</dt><dd id="crossing-count">"{code.passes.size / 2}"</dd></div>
-      <div><dt>"Writhe"</dt><dd id="writhe">{signed(editor.diagram.crossings.writhe())}</dd></div>
-      <div>
-        <dt>"Three-colorable"</dt>
-        <dd id="colorable">
-          if editor.reading.coloring is none { "No" } else { "Yes" <span class="tricolor"></span> }
-        </dd>
-      </div>
-    </dl>
-  </section>
+view Figures() {
+  <dl class="figures">
+    <div><dt>"Crossings"</dt><dd>"{editor.diagram.crossings.all.size}"</dd></div>
+    <div><dt>"Writhe"</dt><dd>{signed(editor.diagram.crossings.writhe())}</dd></div>
+    <div>
+      <dt>"Three-colorable"</dt>
+      <dd>
+        if editor.reading.coloring is none { "No" } else { "Yes" <span class="tricolor"></span> }
+      </dd>
+    </div>
+  </dl>
 }
 
 fn signed(number: Int) -> Text {
   if number > 0 { "+{number}" } else if number < 0 { "−{-number}" } else { "0" }
+}
+
+view Jones(code: Code) {
+  live found = jones.of(code)
+
+  if @found is some(polynomial) {
+    <dl class="facts">
+      <div><dt>"Determinant"</dt><dd>"{jones.determinant(polynomial)}"</dd></div>
+      <div><dt>"Jones polynomial"</dt><dd>{polynomial.text()}</dd></div>
+      <div>
+        <dt>"Same polynomial as"</dt>
+        <dd>{catalog.name_for(polynomial) else "No knot in this page's short list"}</dd>
+      </div>
+    </dl>
+  } else {
+    <p class="muted">
+      "The Jones polynomial is worked out for up to {jones.most_crossings} crossings."
+    </p>
+  }
+}
+
+view NoCode() {
+  <section class="no-code">
+    <h2>"No code for this drawing"</h2>
+    <p>
+      "It isn't clear how the strands cross at {editor.reading.flaws.size.with_noun("circled place", "circled places")}. "
+      "Separate them, and the code and the invariants will come back."
+    </p>
+  </section>
 }

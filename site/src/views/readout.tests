@@ -1,0 +1,60 @@
+import test_tabs { BrowserTab, css, open_tab }
+import ../screen { code }
+
+with test_tabs
+
+fn column(tab: BrowserTab, number: Int) -> Text {
+  tab.texts(css("tbody tr > :nth-child({number})")).join(" ").trim()
+}
+
+test "the invariants follow a flip" {
+  tab = open_tab("/")
+  expect tab.texts(css(".facts dd")) == ["3", "t + t³ − t⁴", "Right-handed trefoil, 3₁"]
+  tab.click("Flip 2")
+  expect tab.texts(css(".facts dd")) == ["1", "1", "Unknot, 0₁"]
+}
+
+test "the list has each crossing's sign and first pass" {
+  tab = open_tab("/")
+  tab.click("Flip 3")
+  expect column(tab, 1) == "1 2 3" and column(tab, 2) == "+1 +1 −1"
+  expect column(tab, 3) == "over under under" and column(tab, 4) == "– – –"
+}
+
+test "the list has the colors that meet at each crossing" {
+  tab = open_tab("/")
+  for colors in ["blue, red, gold", "gold, blue, red", "red, gold, blue"] {
+    expect tab.count(css(".swatches[aria-label='{colors}']")) == 1
+  }
+}
+
+test "each notation is shown and copied" {
+  tab = open_tab("/")
+  tab.click("Flip 2")
+  for (name, expected) in [
+    ("DT", "DT[4, 6, -2]"),
+    ("PD", "PD[X[4,2,5,1], X[5,2,6,3], X[6,4,1,3]]"),
+    ("Gauss", "O1+ O2- O3+ U1+ U2- U3+"),
+  ] {
+    tab.click(name)
+    tab.click("Copy")
+    expect code(tab) == expected and tab.copied() == expected
+  }
+}
+
+test "pointing at a pass lights up its crossing everywhere" {
+  tab = open_tab("/")
+  tab.hover(css("#code span", text: "U2+"))
+  expect tab.texts(css("#code .lit")) == ["U2+", "O2+"]
+  expect tab.attribute(css(".crossing.lit"), "aria-label") == "Crossing 2"
+  expect tab.texts(css("tr.lit strong")) == ["2"]
+  tab.hover(css("h1"))
+  expect tab.count(css(".lit")) == 0
+}
+
+test "going from a large knot to smaller ones leaves nothing behind" {
+  tab = open_tab("/")
+  for name in ["Carrick mat", "Trefoil", "Unknot"] { tab.click(name) }
+  expect tab.is_visible("With no crossings, the code is empty.") and tab.is_disabled("Copy")
+  expect tab.is_visible("None yet. Pull the rope across itself.")
+}
