@@ -1,20 +1,24 @@
 import widgets/toasts
+import widgets/tooltips
+import ./commands
+import ./views/toolbar { Toolbar }
 import ./views/readout { Readout }
 import ./views/gallery { Gallery }
 import ./views/notice { Notice }
 import ./views/paper { Paper }
 
 view Page() {
-  <div class="app">
+  <div class="app" on.keydown={commands.press(event)}>
     <header>
       <img src="/icon.svg" alt="" width="36" height="36"/>
       <h1>"Knot Diagram Sketcher"</h1>
     </header>
     <main>
       <Gallery/>
-      <div class="bench"><Paper/><Notice/></div>
+      <div class="bench"><Toolbar/><Paper/><Notice/></div>
       <Readout/>
     </main>
     <toasts.ToastList/>
+    <tooltips.Tooltips/>
   </div>
 }

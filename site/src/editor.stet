@@ -43,7 +43,14 @@ pub fn open(take other: Diagram) {
   @selected = none
 }
 
-pub fn flip(number: Int) { apply(Outcome { diagram: @diagram.flipped([number]) }) }
+pub fn change_to(take changed: Diagram) {
+  apply(Outcome { diagram: changed })
+  @selected = none
+}
+
+pub fn flip(number: Int) { change_to(@diagram.flipped([number])) }
+
+pub fn set_rope(chosen: Rope) { @rope = chosen }
 
 pub fn select(index: Int?) { @selected = index }
 
@@ -70,6 +77,14 @@ pub fn remove_point(index: Int) {
 
   apply(reshape.remove_point(@diagram, index, @rope))
   if not @draft.is_blocked { @selected = none }
+}
+
+// Moves the selected point. A key that's held down makes one edit, however often it repeats.
+pub fn nudge(step: Vector, is_repeat: Bool) {
+  index = @selected else return
+  target = Point.nearest(@diagram.points[index].spot().plus(step))
+  outcome = reshape.move_point(@diagram, index, target, @rope)
+  if is_repeat { @draft = @draft.continued(outcome) } else { apply(outcome) }
 }
 
 // Begins a drag. Taking hold of the rope between two points adds one there.
@@ -113,5 +128,11 @@ pub fn cancel_drag() {
 pub fn undo() {
   end_drag()
   @history.undo(edit @draft)
+  @selected = none
+}
+
+pub fn redo() {
+  end_drag()
+  @history.redo(edit @draft)
   @selected = none
 }

@@ -90,8 +90,7 @@ fn bend(
 
 // The same picture, with its code read from another point.
 pub fn starting_at(diagram: Diagram, index: Int) -> Diagram {
-  segments = diagram.curve.segments
-  start = segments[segments.partition_point(segment => segment.start.parameter < F64(index))].start
+  start = diagram.curve.at_parameter(F64(index))
   retraced(diagram, diagram.points[index..] + diagram.points[..index], along => along - start.along)
 }
 

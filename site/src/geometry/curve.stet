@@ -64,6 +64,13 @@ pub fn Curve.at(self, along: F64) -> Place {
   segment.at((wrapped - segment.start.along) / max(segment.end.along - segment.start.along, 1e-12))
 }
 
+pub fn Curve.at_parameter(self, parameter: F64) -> Place {
+  segment = @segments[@segments.partition_point(segment => segment.end.parameter < parameter)]
+  segment.at(
+    (parameter - segment.start.parameter) / (segment.end.parameter - segment.start.parameter)
+  )
+}
+
 pub fn Curve.direction_at(self, along: F64) -> Vector {
   @at(along + 1.0).spot.minus(@at(along - 1.0).spot).unit()
 }

@@ -8,6 +8,14 @@ pub view Notice() {
   <div class="notice" role="status">
     if editor.draft.has_changed_answer() {
       <ChangedAnswer/>
+    } else if editor.draft.is_blocked and editor.rope.is_solid {
+      <div class="unreadable">
+        <Icon name={icons.link}/>
+        <p>
+          <strong>"The rope is caught. "</strong>
+          "It would have to pass through itself. Ease it back, or turn off Solid rope."
+        </p>
+      </div>
     } else if editor.reading.flaws.first() is some(flaw) {
       <Unreadable flaw={flaw}/>
     } else if editor.draft.events.has_cut {

@@ -2,6 +2,7 @@
 import ../drawing/figure { svg_points }
 import ../editor
 import ../geometry/sheet
+import ../geometry/vector { Vector }
 import ../pointer
 
 pub view Paper() {
@@ -13,6 +14,7 @@ pub view Paper() {
       aria-label="Knot diagram"
       tabindex="-1"
       class.dragging={editor.is_dragging}
+      on.keydown={steer(event)}
       on.pointerdown={pointer.press(event)}
       on.pointermove={pointer.move(event)}
       on.pointerup={pointer.lift(event)}
@@ -24,6 +26,20 @@ pub view Paper() {
       <Handles/>
     </svg>
   </div>
+}
+
+fn steer(event: KeyEvent) {
+  if editor.selected is none or event.alt or event.ctrl or event.meta { return }
+  direction = match event.key {
+    "ArrowLeft" => Vector(-1.0, 0.0)
+    "ArrowRight" => Vector(1.0, 0.0)
+    "ArrowUp" => Vector(0.0, -1.0)
+    "ArrowDown" => Vector(0.0, 1.0)
+    else => return
+  }
+
+  event.prevent_default()
+  editor.nudge(direction.times(if event.shift { 1.0 } else { 10.0 }), event.repeat)
 }
 
 view Rope() {
@@ -72,7 +88,9 @@ view Handles() {
       role="button"
       tabindex="0"
       aria-label="Point {index + 1}"
+      autofocus={editor.selected == index}
       on.focus={editor.select(index)}
+      on.keydown={editor.select(index)}
     />
   }
 }

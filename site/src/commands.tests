@@ -1,0 +1,92 @@
+import test_tabs { BrowserTab, css, open_tab }
+import ./screen { code, drag, figures, headline, move_to, plain_hint, point, pull }
+
+with test_tabs
+
+const trefoil = "O1+ U2+ O3+ U1+ O2+ U3+"
+
+fn choose(tab: BrowserTab, item: Str) {
+  tab.click("Edit")
+  tab.click(item)
+}
+
+test "the Edit menu mirrors, reverses and renumbers" {
+  tab = open_tab("/")
+  choose(tab, "Flip every crossing")
+  expect code(tab) == "U1- O2- U3- O1- U2- O3-" and headline(tab) == plain_hint
+  choose(tab, "Reverse the direction")
+  expect code(tab) == "O3- U2- O1- U3- O2- U1-"
+  expect tab.texts(css("tbody strong")) == ["3", "2", "1"]
+  choose(tab, "Renumber in travel order")
+  expect code(tab) == "O1- U2- O3- U1- O2- U3-"
+}
+
+test "making a drawing alternate can change the answer" {
+  tab = open_tab("/")
+  tab.click("Flip 2")
+  tab.press("a")
+  expect code(tab) == trefoil and headline(tab) == "Now three-colorable."
+}
+
+test "the keyboard moves, adds and removes points, and chooses the start" {
+  tab = open_tab("/")
+  tab.press_in("Point 4", "left")
+  tab.press("shift+down")
+  expect point(tab, 4) == "160,398"
+  tab.press("i")
+  expect tab.count(css(".handle")) == 10 and tab.is_focused("Point 5")
+  tab.press("backspace")
+  expect tab.count(css(".handle")) == 9 and point(tab, 5) == "450,250"
+  tab.press_in("Point 4", "h")
+  expect code(tab) == "O3+ U1+ O2+ U3+ O1+ U2+" and point(tab, 1) == "160,398"
+}
+
+test "the last three points can't be removed" {
+  tab = open_tab("/")
+  for _ in 0..7 { tab.press_in("Point 1", "delete") }
+  expect tab.count(css(".handle")) == 3 and tab.is_visible("A curve needs at least 3 points.")
+}
+
+test "a held key is one step for Undo, and an edit that changes nothing is none" {
+  tab = open_tab("/")
+  tab.press("n")
+  expect tab.is_disabled("Undo")
+  tab.focus("Point 4")
+  tab.key_down("left")
+  for _ in 0..3 { tab.key_repeat("left") }
+  tab.key_up("left")
+  tab.click("Undo")
+  expect point(tab, 4) == "170,397" and tab.is_disabled("Undo")
+  tab.click("Redo")
+  expect point(tab, 4) == "130,397" and tab.is_disabled("Redo")
+}
+
+test "Escape or Undo in the middle of a drag takes all of it back" {
+  tab = open_tab("/")
+  pull(tab, [(618, 190), (700, 150), (750, 120)])
+  tab.press(each("escape", "ctrl+z"))
+  move_to(tab, 800, 100)
+  tab.pointer_up()
+  expect tab.count(css(".handle")) == 9 and point(tab, 2) == "552,427" and tab.is_disabled("Undo")
+}
+
+test "a strand is pulled over or under, as the toolbar says" {
+  tab = open_tab("/")
+  tab.click("Unknot")
+  drag(tab, [(450, 100), (450, 630)])
+  expect code(tab)?.starts_with("O") == true and figures(tab) == ["2", "0", "No"]
+  expect headline(tab) == "Reidemeister move II."
+  tab.click("Undo")
+  tab.click("Pull under")
+  drag(tab, [(450, 100), (450, 630)])
+  expect code(tab)?.starts_with("U") == true and figures(tab) == ["2", "0", "No"]
+}
+
+test "a solid rope catches where a clasp would come apart" {
+  tab = open_tab("/")
+  tab.click("Solid rope")
+  pull(tab, [(450, 250), (450, 30)])
+  expect headline(tab) == "The rope is caught." and point(tab, 5) != "450,30"
+  move_to(tab, 450, 200)
+  expect code(tab) == trefoil and headline(tab) == plain_hint
+}
