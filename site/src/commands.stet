@@ -1,11 +1,13 @@
 // One list of commands serves the buttons, the keys and the help.
 import widgets/shortcuts
+import ./pen
 import ./drawing/reshape { Rope }
 import ./editor
 
 pub table Command | label: Str                      | keys: Str {
   undo            | "Undo"                          | "mod+z"
   redo            | "Redo"                          | "mod+shift+z"
+  draw            | "Draw a new knot"               | "d"
   switch_side     | "Switch between over and under" | "u"
   solid           | "Solid rope"                    | "s"
   mirror          | "Flip every crossing"           | "m"
@@ -15,7 +17,7 @@ pub table Command | label: Str                      | keys: Str {
   start_here      | "Start at this point"           | "h"
   add_point       | "Add a point after this one"    | "i"
   remove_point    | "Remove this point"             | "delete"
-  cancel          | "Cancel a drag"                 | "escape"
+  cancel          | "Cancel a drag or a stroke"     | "escape"
 }
 
 pub live all_shortcuts =
@@ -42,6 +44,7 @@ pub fn run(command: Command) {
   match command {
     :undo => editor.undo()
     :redo => editor.redo()
+    :draw => if pen.is_out { pen.put_away() } else { pen.take_out() }
     :switch_side => editor.set_rope(Rope { ..editor.rope, goes_over: not editor.rope.goes_over })
     :solid => editor.set_rope(Rope { ..editor.rope, is_solid: not editor.rope.is_solid })
     :mirror => editor.change_to(editor.diagram.mirrored())
@@ -54,6 +57,7 @@ pub fn run(command: Command) {
       editor.add_point(editor.diagram.curve.at_parameter(F64(editor.selected else return) + 0.5))
     :remove_point => editor.remove_point(editor.selected else return)
     :cancel => {
+      pen.put_away()
       editor.cancel_drag()
       editor.select(none)
     }

@@ -1,5 +1,6 @@
 // Turns what a mouse, a pen or a finger does on the paper into edits.
 import extra/gestures
+import ./pen
 import ./drawing/picking
 import ./editor
 import ./geometry/sheet
@@ -17,26 +18,41 @@ pub fn press(event: PointerEvent) {
 
   // A second finger means a pinch, which is the browser's to handle.
   @has_moved = @pointers.count() > 1
-  if @has_moved { editor.cancel_drag() } else { editor.end_drag() }
+  if @has_moved { abandon() } else { editor.end_drag() }
 }
 
 pub fn move(event: PointerEvent) {
   if @pointers.move(event) is none { return }
-  if not @has_moved {
-    editor.grab(picking.to_drag(editor.diagram, @pressed_at, reach_of(event)))
+  if not @has_moved { begin(reach_of(event)) }
+  if pen.is_out {
+    pen.extend(spot_of(event))
+  } else {
+    editor.drag_by(spot_of(event).minus(@pressed_at))
   }
-
-  @has_moved = true
-  editor.drag_by(spot_of(event).minus(@pressed_at))
 }
 
 pub fn lift(event: PointerEvent) {
-  if @pointers.lift(event) { click(event) } else { editor.end_drag() }
+  is_click = @pointers.lift(event)
+  if pen.is_out { pen.lift() } else if is_click { click(event) } else { editor.end_drag() }
 }
 
 pub fn cancel(event: PointerEvent) {
   @pointers.cancel(event)
+  abandon()
+}
+
+fn begin(reach: F64) {
+  @has_moved = true
+  if pen.is_out {
+    pen.start(@pressed_at)
+  } else {
+    editor.grab(picking.to_drag(editor.diagram, @pressed_at, reach))
+  }
+}
+
+fn abandon() {
   editor.cancel_drag()
+  pen.erase()
 }
 
 fn click(event: PointerEvent) {

@@ -48,8 +48,7 @@ pub fn Segment.at(self, fraction: F64) -> Place {
 }
 
 pub fn Segment.nearest(self, spot: Vector) -> Place {
-  step = @step()
-  @at((spot.minus(@start.spot).dot(step) / max(step.dot(step), 1e-12)).clamp(0.0, 1.0))
+  @at(spot.fraction_between(@start.spot, @end.spot))
 }
 
 pub fn Curve.nearest(self, spot: Vector) -> Place {

@@ -28,6 +28,12 @@ pub fn Vector.toward(self, other: Vector, fraction: F64) -> Vector {
   Vector(blend(@x, other.x, fraction), blend(@y, other.y, fraction))
 }
 
+// How far along the segment from `start` to `end` its nearest spot to this one is.
+pub fn Vector.fraction_between(self, start: Vector, end: Vector) -> F64 {
+  step = end.minus(start)
+  (@minus(start).dot(step) / max(step.dot(step), 1e-12)).clamp(0.0, 1.0)
+}
+
 // Gives exactly `from` at 0, and exactly `to` at 1.
 pub fn blend(from: F64, to: F64, fraction: F64) -> F64 { from * (1.0 - fraction) + to * fraction }
 

@@ -1,13 +1,20 @@
 import ../drawing/examples { Example }
 import ../drawing/figure { Figure, svg_points }
 import ../editor
+import ../pen
 import ../geometry/sheet
 import ../geometry/vector { Vector }
 
 pub view Gallery() {
   <div class="gallery" role="group" aria-label="Examples">
     for example in Example.all {
-      <button class="plain" on.click={editor.open(example.diagram())}>
+      <button
+        class="plain"
+        on.click={
+          pen.put_away()
+          editor.open(example.diagram())
+        }
+      >
         <svg viewBox="0 0 {sheet.width} {sheet.height}" aria-hidden="true">
           for index, arc in Figure(example.diagram(), none).arcs key index {
             <polyline points={svg_points(shortened(arc.spots))}/>

@@ -1,12 +1,21 @@
 // The line below the drawing, which says whatever matters most just now.
 import icons { Icon }
+import ../pen
 import ../knot/moves { Move }
 import ../editor
 import ../geometry/flaws { Flaw }
 
 pub view Notice() {
   <div class="notice" role="status">
-    if editor.draft.has_changed_answer() {
+    if pen.is_out {
+      <div>
+        <Icon name={icons.pencil}/>
+        <p>
+          <strong>"Draw a loop in one stroke. "</strong>
+          "It closes when you let go, and weaves over and under by turns."
+        </p>
+      </div>
+    } else if editor.draft.has_changed_answer() {
       <ChangedAnswer/>
     } else if editor.draft.is_blocked and editor.rope.is_solid {
       <div class="unreadable">

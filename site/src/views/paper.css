@@ -30,6 +30,8 @@ text { text-anchor: middle; dominant-baseline: central; font-size: 18px; font-we
 .handle, .rope { cursor: grab }
 .dragging, .dragging * { cursor: grabbing }
 
+.drawing, .drawing .rope { cursor: crosshair }
+
 .flaw { fill: var(--flaw); fill-opacity: 0.13; stroke: var(--flaw); stroke-width: 2; stroke-dasharray: 6 5 }
 
 @media (width < 36rem) {

@@ -3,6 +3,7 @@ import ../drawing/figure { svg_points }
 import ../editor
 import ../geometry/sheet
 import ../geometry/vector { Vector }
+import ../pen
 import ../pointer
 
 pub view Paper() {
@@ -13,6 +14,7 @@ pub view Paper() {
       role="group"
       aria-label="Knot diagram"
       tabindex="-1"
+      class.drawing={pen.is_out}
       class.dragging={editor.is_dragging}
       on.keydown={steer(event)}
       on.pointerdown={pointer.press(event)}
@@ -20,10 +22,15 @@ pub view Paper() {
       on.pointerup={pointer.lift(event)}
       on.pointercancel={pointer.cancel(event)}
     >
-      <FlawMarks/>
-      <Rope/>
-      <CrossingButtons/>
-      <Handles/>
+      if pen.is_out {
+        <g opacity="0.1"><Rope/></g>
+        <polyline class="ink" stroke-width={figure.rope_width} points={svg_points(pen.line)}/>
+      } else {
+        <FlawMarks/>
+        <Rope/>
+        <CrossingButtons/>
+        <Handles/>
+      }
     </svg>
   </div>
 }

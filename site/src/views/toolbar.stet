@@ -1,12 +1,16 @@
 import icons { Icon }
 import widgets/menus
 import widgets/shortcuts
+import ../pen
 import ../commands { Command }
 import ../drawing/reshape { Rope }
 import ../editor
 
 pub view Toolbar() {
   <div class="toolbar">
+    <button class="primary" data-tip={Command.draw.label} on.click={commands.run(:draw)}>
+      if pen.is_out { <Icon name={icons.x}/>"Stop" } else { <Icon name={icons.pencil}/>"Draw" }
+    </button>
     <div class="segmented" role="group" aria-label="Where a dragged strand goes">
       <Side goes_over={true}>"Pull over"</Side>
       <Side goes_over={false}>"Pull under"</Side>
