@@ -1,10 +1,10 @@
 // The drawing that's open, and every way to change it.
 import extra/undo { History }
 import widgets/toasts
+import ./saving
 import ./drawing/diagram { Diagram, fewest_points, most_points }
 import ./drawing/draft { Draft }
 import ./drawing/figure { Figure }
-import ./drawing/examples { Example }
 import ./drawing/picking { Part }
 import ./drawing/reshape { Outcome, Rope }
 import ./geometry/curve { Place }
@@ -14,7 +14,7 @@ import ./geometry/vector { Vector }
 // `origin` is where the point was when it was picked up.
 data Drag { index: Int, origin: Vector, before: Draft }
 
-pub var draft = Draft(Example.trefoil.diagram())
+pub var draft = Draft(saving.last_drawing())
 pub var history = History<Draft>.new(max_steps: 200)
 pub var rope = Rope {}
 pub var selected: Int? = none
