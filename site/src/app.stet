@@ -1,6 +1,7 @@
 import widgets/toasts
 import widgets/tooltips
 import ./commands
+import ./views/share_menu { ShareMenu }
 import ./views/toolbar { Toolbar }
 import ./views/readout { Readout }
 import ./views/gallery { Gallery }
@@ -12,6 +13,7 @@ view Page() {
     <header>
       <img src="/icon.svg" alt="" width="36" height="36"/>
       <h1>"Knot Diagram Sketcher"</h1>
+      <ShareMenu/>
     </header>
     <main>
       <Gallery/>
