@@ -5,6 +5,7 @@ import ./views/share_menu { ShareMenu }
 import ./views/toolbar { Toolbar }
 import ./views/readout { Readout }
 import ./views/gallery { Gallery }
+import ./views/help { HelpButton }
 import ./views/notice { Notice }
 import ./views/paper { Paper }
 
@@ -13,6 +14,7 @@ view Page() {
     <header>
       <img src="/icon.svg" alt="" width="36" height="36"/>
       <h1>"Knot Diagram Sketcher"</h1>
+      <HelpButton/>
       <ShareMenu/>
     </header>
     <main>

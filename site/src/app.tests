@@ -1,4 +1,4 @@
-import test_tabs { open_tab }
+import test_tabs { css, open_tab }
 import ./screen { code, colors, figures, headline, plain_hint }
 
 with test_tabs
@@ -40,4 +40,25 @@ test "opening an example is no edit, so it brings no warning" {
   expect figures(tab) == ["4", "0", "No"] and headline(tab) == plain_hint
   tab.click("Unknot")
   expect figures(tab) == ["0", "0", "No"]
+}
+
+test "the help lists the keys, which do nothing while it's open" {
+  tab = open_tab("/")
+  tab.click("Help")
+  expect tab.is_visible("Flip every crossing")
+  tab.press("m")
+  tab.click("Close")
+  expect not tab.is_visible("Flip every crossing") and tab.is_disabled("Undo")
+}
+
+test "the page fits a phone" {
+  tab = open_tab("/")
+  tab.resize(360, 740)
+  tab.click("Carrick mat")
+  expect not tab.overflows_horizontally(css("html"))
+}
+
+test "nothing panics under random use" {
+  set_time_limit(120s)
+  open_tab("/").run_random_steps(120)
 }
