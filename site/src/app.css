@@ -1,6 +1,6 @@
 .app {
   /* The paper is as large as it can be with the whole bench in the window. */
-  --bench-width: max(38rem, (100dvh - 12.5rem) * 900 / 660);
+  --bench-width: max(38rem, (100dvh - 11.5rem) * 900 / 660);
 
   max-width: calc(var(--bench-width) + 36rem);
   margin-inline: auto;
@@ -12,16 +12,21 @@ h1 { flex: 1; margin: 0; font-size: 1.4rem; line-height: 1.1 }
 
 main {
   display: grid;
-  grid-template-columns: 5.5rem minmax(0, var(--bench-width)) minmax(21rem, 1fr);
+  grid-template-columns: 5.5rem minmax(0, var(--bench-width)) minmax(22rem, 1fr);
   gap: 1rem;
   align-items: start;
 }
 
-.bench { position: sticky; top: 0.5rem; display: grid; grid-template-columns: 100%; gap: 0.5rem }
+.bench { display: grid; grid-template-columns: 100%; gap: 0.5rem }
+
+/* The readout's height changes during a drag. If that scrolled the page, the paper would move under the pointer. */
+@media (width >= 62rem) {
+  main > :global(:not(.bench)) { max-height: max(34rem, 100dvh - 4.75rem); overflow: hidden auto; scrollbar-width: thin }
+}
 
 @media (width < 62rem) {
   .app { max-width: 50rem; padding-inline: 0.6rem }
   h1 { font-size: 1.1rem }
   main { grid-template-columns: 100%; gap: 0.6rem }
-  .bench { position: static }
+  .app.holding { min-height: calc(100dvh + 50rem) }
 }

@@ -1,6 +1,7 @@
 import widgets/toasts
 import widgets/tooltips
 import ./commands
+import ./editor
 import ./views/share_menu { ShareMenu }
 import ./views/toolbar { Toolbar }
 import ./views/readout { Readout }
@@ -10,7 +11,7 @@ import ./views/notice { Notice }
 import ./views/paper { Paper }
 
 view Page() {
-  <div class="app" on.keydown={commands.press(event)}>
+  <div class="app" class.holding={editor.is_dragging} on.keydown={commands.press(event)}>
     <header>
       <img src="/icon.svg" alt="" width="36" height="36"/>
       <h1>"Knot Diagram Sketcher"</h1>

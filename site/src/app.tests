@@ -56,6 +56,7 @@ test "the page fits a phone" {
   tab.resize(360, 740)
   tab.click("Carrick mat")
   expect not tab.overflows_horizontally(css("html"))
+  expect not tab.overflows_horizontally(css(".crossing-list"))
 }
 
 test "nothing panics under random use" {

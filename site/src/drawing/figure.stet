@@ -104,10 +104,10 @@ fn corners(curve: Curve, meeting: Meeting) -> List<Vector> {
 
 // The arrow comes soon after the start, but not where it would hide a crossing.
 fn arrow(diagram: Diagram) -> List<Vector> {
-  along = List.filled_by(12, i => 30.0 + 10.0 * F64(i)).first_where(choice => {
+  along = List.filled_by(12, i => 45.0 + 10.0 * F64(i)).first_where(choice => {
     spot = diagram.curve.at(choice).spot
     diagram.crossings.all.all(crossing => crossing.meeting.spot().distance(spot) > 28.0)
-  }) else 30.0
+  }) else 45.0
 
   (middle, ahead) = (diagram.curve.at(along).spot, diagram.curve.direction_at(along))
   aside = Vector(-ahead.y, ahead.x)

@@ -1,5 +1,7 @@
-.crossing-list { max-height: max(14rem, 100dvh - 31rem); --background: var(--paper) }
-.crossing-list :global(td), .crossing-list :global(th) { height: 2.1rem; padding-block: 0 }
+.crossing-list { max-height: 40rem; --row-background: var(--paper) }
+.crossing-list :global(thead th) { background: var(--paper) }
+.crossing-list :global(tr) { --row-background: var(--paper) }
+.crossing-list :global(td), .crossing-list :global(th) { height: 2.1rem; padding: 0 0.3rem; text-align: start }
 .crossing-list :global(tr.lit) { --row-background: var(--lit) }
 
 .swatches { display: flex; gap: 3px }

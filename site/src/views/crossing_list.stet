@@ -5,11 +5,11 @@ import ../knot/gauss { Code, Visits }
 pub view CrossingList(code: Code) {
   // The rows are in travel order, so they can't be sorted.
   live columns = [
-    column("number", "No.", sortable: false),
-    column("is_positive", "Sign", sortable: false),
-    column("over", "First pass", sortable: false),
-    column("colors", "Colors", sortable: false, has_data: false),
-    data_table.actions_column("Flip"),
+    column("number", "No.", sortable: false, width: 48),
+    column("is_positive", "Sign", sortable: false, width: 48),
+    column("first_pass", "First pass", sortable: false, width: 76, has_data: false),
+    column("colors", "Colors", sortable: false, width: 60, has_data: false),
+    data_table.Column { ..data_table.actions_column("Flip"), width: 56 },
   ]
   live table =
     data_table.table(code.visits(), visits => "{visits.number}", @columns, is_paged: false)
@@ -42,7 +42,7 @@ view Cell(visits: Visits, field: Text) {
   match field {
     "number" => <strong>"{visits.number}"</strong>
     "is_positive" => if visits.is_positive { "+1" } else { "−1" }
-    "over" => if visits.over < visits.under { "over" } else { "under" }
+    "first_pass" => if visits.over < visits.under { "over" } else { "under" }
     "colors" => <Swatches visits={visits}/>
     else => <button
       class="ghost small"

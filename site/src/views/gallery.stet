@@ -28,5 +28,5 @@ pub view Gallery() {
 
 // At a thumbnail's size, the breaks have to be wider to be seen.
 fn shortened(spots: [Vector]) -> [Vector] {
-  if spots.first() == spots.last() or spots.size < 14 { spots } else { spots[6..spots.size - 6] }
+  if spots.first() == spots.last() or spots.size < 12 { spots } else { spots[5..spots.size - 5] }
 }

@@ -37,5 +37,6 @@ text { text-anchor: middle; dominant-baseline: central; font-size: 18px; font-we
 @media (width < 36rem) {
   .handle { r: 12px; stroke-width: 3 }
   .handle:hover, .handle.selected { r: 16px }
-  text { font-size: 26px }
+  polyline { stroke-width: 9 }
+  text { font-size: 28px }
 }

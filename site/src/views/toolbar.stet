@@ -1,4 +1,5 @@
 import icons { Icon }
+import widgets/floating
 import widgets/menus
 import widgets/shortcuts
 import ../pen
@@ -42,7 +43,7 @@ view Side(goes_over: Bool, children: view()) {
 }
 
 view EditMenu() {
-  <menus.Menu class="ghost">
+  <menus.Menu class="ghost" placement={floating.Placement { align: :end }}>
     view label() { "Edit" <Icon name={icons.chevron_down}/> }
     <Items choices={[:mirror, :alternate, :reverse, :renumber]}/>
     <hr/>
