@@ -90,3 +90,14 @@ test "a solid rope catches where a clasp would come apart" {
   move_to(tab, 450, 200)
   expect code(tab) == trefoil and headline(tab) == plain_hint
 }
+
+test "the puzzle makes the rope solid, and a strand that only lies on top still comes free" {
+  tab = open_tab("/")
+  tab.click("Untangle me")
+  expect tab.is_checked("Solid rope")
+  tab.click("Unknot")
+  drag(tab, [(450, 100), (450, 630)])
+  expect tab.has_text(css(".notice"), "It's still the same knot.")
+  drag(tab, [(450, 630), (450, 100)])
+  expect tab.has_text(css(".notice"), "Untangled!")
+}

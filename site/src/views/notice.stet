@@ -78,6 +78,13 @@ view SameKnot() {
 
   <div class="same">
     <Icon name={icons.check}/>
-    <p><strong>"Reidemeister {@noun} {@made.join(", ")}. "</strong>"It's still the same knot."</p>
+    <p>
+      <strong>"Reidemeister {@noun} {@made.join(", ")}. "</strong>
+      if editor.diagram.crossings.all.is_empty() {
+        "Untangled! No crossings are left."
+      } else {
+        "It's still the same knot."
+      }
+    </p>
   </div>
 }
