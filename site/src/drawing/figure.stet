@@ -3,7 +3,6 @@ import ../geometry/curve { Curve, wrap }
 import ../geometry/meetings { Meeting }
 import ../geometry/vector { Vector }
 import ../knot/coloring { Color, Coloring }
-import ../knot/crossings { Crossing }
 import ../knot/gauss { Code, Pass }
 import ./diagram { Diagram }
 

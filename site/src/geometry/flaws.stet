@@ -10,6 +10,7 @@ const clearance = 9.0
 // Strands are parallel if they're within 15 degrees of it.
 const least_sine = 0.26
 
+const room_round_crossing = 12.0
 const least_crossing_distance = 18.0
 const shortest_loop = 50.0
 
@@ -40,6 +41,7 @@ pub fn find(curve: Curve, found: [Meeting]) -> List<Flaw> {
     }
 
     note(edit flaws, flaw_at(meeting, curve.length))
+    note(edit flaws, third_strand(meeting, curve))
   }
 
   for touch in touches(curve) { note(edit flaws, Flaw { kind: :tangency, spot: touch }) }
@@ -70,6 +72,22 @@ fn crowding(a: Meeting, b: Meeting, lap: F64) -> Flaw? {
     kind: if has_two_strands { :tangency } else { :triple },
     spot: a.spot().toward(b.spot(), 0.5),
   }
+}
+
+// At glancing angles, three strands can overlap although their crossings are well apart.
+fn third_strand(meeting: Meeting, curve: Curve) -> Flaw? {
+  spot = meeting.spot()
+  for segment in curve.segments {
+    length = segment.end.along - segment.start.along
+    if segment.start.spot.distance(spot) > room_round_crossing + length { continue }
+    place = segment.nearest(spot)
+    is_close = place.spot.distance(spot) < room_round_crossing
+    if is_close and not is_on_strand(place, meeting, curve.length) {
+      return Flaw { kind: :triple, spot }
+    }
+  }
+
+  none
 }
 
 fn is_on_strand(place: Place, meeting: Meeting, lap: F64) -> Bool {

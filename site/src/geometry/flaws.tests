@@ -30,3 +30,7 @@ expect kinds_of(shapes.curl(60)) == []
 test "a curve that's been flattened to a line is tangent to itself" {
   expect kinds_of([Point(100, 300), Point(300, 300), Point(500, 300)]).has(:tangency)
 }
+
+test "a sliver of a triangle is a triple crossing" {
+  expect kinds_of(shapes.scattered(each(23850, 41224), 7)) == [:triple]
+}
