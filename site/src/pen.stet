@@ -40,7 +40,7 @@ pub fn lift() {
 
 table advice(refusal: Refusal) -> Str {
   :too_small     => "That's too small to make a loop. Try a larger one."
-  :too_intricate => "That has too many bends. Try a simpler loop."
+  :too_intricate => "That's too intricate. Try a simpler loop."
 }
 
 // Someone who opens an example or presses Undo wants to see it.

@@ -12,6 +12,9 @@ const shortest_chord = 24.0
 // A hand that closes a loop tends to run on past the start, by up to this much.
 const longest_overshoot = 120.0
 
+// A scribble with more than this would be too slow to drag.
+const most_crossings = 100
+
 pub type Refusal = too_small | too_intricate
 
 pub fn diagram_for(line: [Vector]) -> Diagram {
@@ -20,7 +23,9 @@ pub fn diagram_for(line: [Vector]) -> Diagram {
   points = spaced_out(corners(trimmed) + [trimmed[trimmed.size - 1]])
   if points.size < fewest_points { fail Refusal.too_small }
   if points.size > most_points { fail Refusal.too_intricate }
-  Diagram(points)
+  drawn = Diagram(points)
+  if drawn.crossings.all.size > most_crossings { fail Refusal.too_intricate }
+  drawn
 }
 
 fn without_overshoot(line: [Vector]) -> [Vector] {

@@ -19,7 +19,10 @@ test "a shaky trefoil is a trefoil, whether it stops short or runs on" {
 
 expect diagram_for([]) fails Refusal.too_small
 expect diagram_for(shaky_trefoil(each(1, 2, 5))) fails Refusal.too_small
-expect diagram_for(shapes.scattered(1, 200).map(point => point.spot())) fails Refusal.too_intricate
+
+expect diagram_for(
+  shapes.scattered(1, each(60, 200)).map(point => point.spot())
+) fails Refusal.too_intricate
 
 test "any line is either refused or starts where the pen did" (line: List<Point>) {
   diagram = diagram_for(line.map(point => point.spot())) catch _ { return }

@@ -11,7 +11,8 @@ pub data Place { spot: Vector, along: F64, parameter: F64 }
 
 pub data Segment { start: Place, end: Place }
 
-pub type Curve { pub readonly segments: List<Segment>, pub readonly length: F64 }
+// The segments are shared, since copying them took half the time of a drag.
+pub type Curve { pub readonly segments: Frozen<List<Segment>>, pub readonly length: F64 }
 
 pub fn Curve.new(spans: [Span]) -> Curve {
   var segments = List<Segment>()
@@ -32,7 +33,7 @@ pub fn Curve.new(spans: [Span]) -> Curve {
     }
   }
 
-  Curve { segments, length: start.along }
+  Curve { segments: Frozen.of(segments), length: start.along }
 }
 
 pub fn Segment.step(self) -> Vector { @end.spot.minus(@start.spot) }

@@ -16,7 +16,10 @@ pub fn Vector.cross(self, other: Vector) -> F64 { @x * other.y - @y * other.x }
 
 pub fn Vector.length(self) -> F64 { @dot(self).sqrt() }
 
-pub fn Vector.distance(self, other: Vector) -> F64 { @minus(other).length() }
+pub fn Vector.distance(self, other: Vector) -> F64 {
+  (across, down) = (@x - other.x, @y - other.y)
+  (across * across + down * down).sqrt()
+}
 
 // Scales this to a length of 1. One that's shorter than `fade_below` fades toward zero instead, so
 // that the result doesn't jump as a vector passes through zero.
