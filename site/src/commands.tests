@@ -101,3 +101,17 @@ test "the puzzle makes the rope solid, and a strand that only lies on top still 
   drag(tab, [(450, 630), (450, 100)])
   expect tab.has_text(css(".notice"), "Untangled!")
 }
+
+test "a key that's pressed in the open menu runs its command once" {
+  tab = open_tab("/")
+  tab.click("Edit")
+  tab.press("m")
+  expect figures(tab) == ["3", "−3", "Yes"]
+}
+
+test "a point that was clicked can be removed from the menu" {
+  tab = open_tab("/")
+  drag(tab, [(552, 427)])
+  choose(tab, "Remove this point")
+  expect tab.count(css(".handle")) == 8 and point(tab, 2) == "284,596"
+}
