@@ -12,7 +12,7 @@ h1 { flex: 1; margin: 0; font-size: 1.4rem; line-height: 1.1 }
 
 main {
   display: grid;
-  grid-template-columns: 5.5rem minmax(0, var(--bench-width)) minmax(22rem, 1fr);
+  grid-template-columns: 5.5rem minmax(0, var(--bench-width)) minmax(21.5rem, 1fr);
   gap: 1rem;
   align-items: start;
 }

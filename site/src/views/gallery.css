@@ -4,7 +4,7 @@ button {
   display: grid;
   justify-items: center;
   gap: 0.1rem;
-  padding: 0.45rem 0.2rem;
+  padding: 0.3rem 0.2rem;
   border-radius: 10px;
   color: var(--muted-foreground);
   font-size: 0.75rem;
@@ -13,7 +13,7 @@ button {
 }
 
 button:hover { background: var(--paper); color: var(--ink) }
-svg { width: 4.4rem; height: auto; fill: none; stroke: var(--ink); stroke-width: 20; stroke-linejoin: round }
+svg { width: 4.1rem; height: auto; fill: none; stroke: var(--ink); stroke-width: 20; stroke-linejoin: round }
 
 @media (width < 62rem) {
   .gallery { grid-auto-flow: column; overflow-x: auto }

@@ -23,6 +23,7 @@ text { text-anchor: middle; dominant-baseline: central; font-size: 18px; font-we
 .crossing:focus-visible { stroke: var(--ink); stroke-width: 2 }
 
 .handle { fill: var(--paper); stroke: var(--ink); stroke-width: 2; outline: none; transition: r 100ms }
+.handle.covering { fill-opacity: 0; stroke-opacity: 0.4 }
 .handle.start { fill: var(--ink) }
 .handle:hover { r: 10px }
 .handle.selected { r: 10px; stroke-width: 4 }
@@ -37,6 +38,6 @@ text { text-anchor: middle; dominant-baseline: central; font-size: 18px; font-we
 @media (width < 36rem) {
   .handle { r: 12px; stroke-width: 3 }
   .handle:hover, .handle.selected { r: 16px }
-  polyline { stroke-width: 9 }
+  polyline { stroke-width: 9; stroke-linecap: butt }
   text { font-size: 28px }
 }

@@ -87,6 +87,7 @@ view Handles() {
   for index, point in editor.diagram.points key index {
     <circle
       class="handle"
+      class.covering={covers_crossing(point.spot())}
       class.start={index == 0}
       class.selected={editor.selected == index}
       cx={point.x}
@@ -100,6 +101,11 @@ view Handles() {
       on.keydown={editor.select(index)}
     />
   }
+}
+
+// A solid handle there would hide which strand is on top.
+fn covers_crossing(spot: Vector) -> Bool {
+  editor.diagram.crossings.all.any(crossing => crossing.meeting.spot().distance(spot) < 18.0)
 }
 
 view FlawMarks() {
