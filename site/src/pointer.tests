@@ -80,3 +80,21 @@ test "a finger's drag is taken back if it's canceled, or a second finger lands" 
 
   expect point(tab, 6) == "730,397" and point(tab, 1) == "565,110"
 }
+
+test "a cut is reported even when the answer stays the same" {
+  tab = open_tab("/")
+  tab.click("Figure-eight")
+  drag(tab, [(450, 195), (450, 24)])
+  expect figures(tab)[2] == "No" and headline(tab) == "The rope passed through itself."
+}
+
+test "each number is drawn beside its own crossing" {
+  tab = open_tab("/")
+  tab.click("Carrick mat")
+  tab.press("r")
+  for number in 1..=8 {
+    label = tab.bounding_box(css("text.label", text: "{number}"))
+    crossing = tab.bounding_box("Crossing {number}")
+    expect (label.x - crossing.x).abs() < 45.0 and (label.y - crossing.y).abs() < 45.0
+  }
+}

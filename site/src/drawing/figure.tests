@@ -52,3 +52,10 @@ fn nearest_crossing(diagram: Diagram, spot: Vector) -> Crossing {
   diagram.crossings.all.min_by(crossing => crossing.meeting.spot().distance(spot))
     else panic("there are none")
 }
+
+test "the arrow points the way that the code is read" {
+  // This loop starts at its far left, and heads up the sheet.
+  figure = Figure(Diagram(shapes.waist(100)), none)
+  (tip, notch) = (figure.arrow[0], figure.arrow[2])
+  expect tip.y < notch.y < figure.start.y
+}

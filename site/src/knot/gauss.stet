@@ -28,6 +28,8 @@ pub fn Code.new(crossings: Crossings) -> Code {
   var passes = List<Pass>()
   for index, crossing in crossings.all {
     invariant identical(passes, crossings.all[..index].flat_map(passes_through))
+
+    // The rule holds for each crossing so far. The next has a new number, so it disturbs no count.
     invariant every done in crossings.all[..index] {
       is_once_over_and_once_under(passes, done.number)
     }
