@@ -98,3 +98,16 @@ test "each number is drawn beside its own crossing" {
     expect (label.x - crossing.x).abs() < 45.0 and (label.y - crossing.y).abs() < 45.0
   }
 }
+
+test "a warning lasts while the drag goes on" {
+  tab = open_tab("/")
+  drag(tab, [(450, 250), (450, 40), (455, 30)])
+  expect headline(tab) == "No longer three-colorable."
+}
+
+test "a drag's moves are remembered from its start" {
+  tab = open_tab("/")
+  tab.click("Unknot")
+  drag(tab, [(450, 100), (450, 620), (455, 630)])
+  expect headline(tab) == "Reidemeister move II."
+}

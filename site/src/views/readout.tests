@@ -24,7 +24,8 @@ test "the list has each crossing's sign and first pass" {
 test "the list has the colors that meet at each crossing" {
   tab = open_tab("/")
   for colors in ["blue, red, gold", "gold, blue, red", "red, gold, blue"] {
-    expect tab.count(css(".swatches[aria-label='{colors}']")) == 1
+    dots = ".{colors.replace(", ", " + .")}"
+    expect tab.count(css(".swatches[aria-label='{colors}'] {dots}")) == 1
   }
 }
 
