@@ -36,6 +36,8 @@ pub fn Curve.new(spans: [Span]) -> Curve {
   Curve { segments: Frozen.of(segments), length: start.along }
 }
 
+pub fn Curve.start(self) -> Place { @segments[0].start }
+
 pub fn Segment.step(self) -> Vector { @end.spot.minus(@start.spot) }
 
 pub fn Segment.sine_to(self, other: Segment) -> F64 { @step().unit().cross(other.step().unit()) }

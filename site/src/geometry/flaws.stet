@@ -35,6 +35,7 @@ pub fn find(curve: Curve, found: [Meeting]) -> List<Flaw> {
   claim if result.is_empty() { are_separated(found) }
 
   var flaws = List<Flaw>()
+  if curve.length < shortest_loop { flaws.push(Flaw { kind: :pinch, spot: curve.start().spot }) }
   for later, meeting in found {
     for earlier in 0..later {
       note(edit flaws, crowding(found[earlier], meeting, curve.length))

@@ -34,3 +34,9 @@ test "a curve that's been flattened to a line is tangent to itself" {
 test "a sliver of a triangle is a triple crossing" {
   expect kinds_of(shapes.scattered(each(23850, 41224), 7)) == [:triple]
 }
+
+test "a whole curve that's under 50 round is a pinched loop" {
+  expect kinds_of(List.filled(3, Point(450, 330))) == [:pinch]
+  expect kinds_of(shapes.circle(each(0..=7))) == [:pinch]
+  expect kinds_of(shapes.circle(8)) == []
+}

@@ -39,3 +39,7 @@ pub fn scattered(seed: u64, count: Size) -> List<Point> {
   var generator = random.new(seed)
   List.filled_by(count, _ => Point(generator.below(900), generator.below(660)))
 }
+
+pub fn circle(radius: Int) -> List<Point> {
+  [(1, 0), (0, 1), (-1, 0), (0, -1)].map(((x, y)) => Point(450 + radius * x, 330 + radius * y))
+}
