@@ -111,3 +111,10 @@ test "a drag's moves are remembered from its start" {
   drag(tab, [(450, 100), (450, 620), (455, 630)])
   expect headline(tab) == "Reidemeister move II."
 }
+
+test "a drawing that starts on a crossing has no code until it starts elsewhere" {
+  tab = open_tab("/#450.330_650.200_780.330_650.460_450.330_250.200_120.330_250.460~1")
+  expect code(tab) is none and headline(tab) == "Unclear start." and tab.count(css(".flaw")) == 1
+  if each(true, false) { drag(tab, [(450, 330), (450, 315)]) } else { tab.press_in("Point 2", "h") }
+  expect code(tab) == "U1+ O1+" and tab.count(css(".start.covering")) == 0
+}

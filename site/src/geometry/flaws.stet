@@ -18,6 +18,7 @@ pub table Kind | label: Str        | advice: Str {
   tangency     | "Tangency"        | "Pull the two strands apart, or push them right across each other."
   triple       | "Triple crossing" | "Move one of the three strands aside."
   pinch        | "Pinched loop"    | "Open the loop up, or pull it straight."
+  start        | "Unclear start"   | "Move the first point clear of the other strand, or start at another point."
 }
 
 pub data Flaw { kind: Kind, spot: Vector }
@@ -46,6 +47,7 @@ pub fn find(curve: Curve, found: [Meeting]) -> List<Flaw> {
   }
 
   for touch in touches(curve) { note(edit flaws, Flaw { kind: :tangency, spot: touch }) }
+  note(edit flaws, unclear_start(curve, found))
   flaws
 }
 
@@ -68,7 +70,7 @@ fn flaw_at(meeting: Meeting, lap: F64) -> Flaw? {
 // third strand there.
 fn crowding(a: Meeting, b: Meeting, lap: F64) -> Flaw? {
   if a.spot().distance(b.spot()) >= least_crossing_distance { return none }
-  has_two_strands = is_on_strand(a.first, b, lap) and is_on_strand(a.second, b, lap)
+  has_two_strands = [a.first, a.second].all(place => is_on_strand(place, b.first, b.second, lap))
   Flaw {
     kind: if has_two_strands { :tangency } else { :triple },
     spot: a.spot().toward(b.spot(), 0.5),
@@ -77,23 +79,33 @@ fn crowding(a: Meeting, b: Meeting, lap: F64) -> Flaw? {
 
 // At glancing angles, three strands can overlap although their crossings are well apart.
 fn third_strand(meeting: Meeting, curve: Curve) -> Flaw? {
-  spot = meeting.spot()
-  for segment in curve.segments {
-    length = segment.end.along - segment.start.along
-    if segment.start.spot.distance(spot) > room_round_crossing + length { continue }
-    place = segment.nearest(spot)
-    is_close = place.spot.distance(spot) < room_round_crossing
-    if is_close and not is_on_strand(place, meeting, curve.length) {
-      return Flaw { kind: :triple, spot }
-    }
-  }
-
-  none
+  if not has_other_strand(curve, meeting.first, meeting.second) { return none }
+  Flaw { kind: :triple, spot: meeting.spot() }
 }
 
-fn is_on_strand(place: Place, meeting: Meeting, lap: F64) -> Bool {
-  nearest =
-    min(gap(place.along, meeting.first.along, lap), gap(place.along, meeting.second.along, lap))
+// If the starting dot lies on two strands, the picture doesn't say which pass comes first.
+fn unclear_start(curve: Curve, found: [Meeting]) -> Flaw? {
+  start = curve.start()
+  is_on_crossing = found.any(meeting => meeting.spot().distance(start.spot) < room_round_crossing)
+  if not is_on_crossing and not has_other_strand(curve, start, start) { return none }
+  Flaw { kind: :start, spot: start.spot }
+}
+
+// Whether a strand comes close to `first`, other than those that it and `second` are on.
+fn has_other_strand(curve: Curve, first: Place, second: Place) -> Bool {
+  for segment in curve.segments {
+    length = segment.end.along - segment.start.along
+    if segment.start.spot.distance(first.spot) > room_round_crossing + length { continue }
+    place = segment.nearest(first.spot)
+    is_close = place.spot.distance(first.spot) < room_round_crossing
+    if is_close and not is_on_strand(place, first, second, curve.length) { return true }
+  }
+
+  false
+}
+
+fn is_on_strand(place: Place, first: Place, second: Place, lap: F64) -> Bool {
+  nearest = min(gap(place.along, first.along, lap), gap(place.along, second.along, lap))
   nearest < 2.0 * least_crossing_distance
 }
 

@@ -40,3 +40,13 @@ test "a whole curve that's under 50 round is a pinched loop" {
   expect kinds_of(shapes.circle(each(0..=7))) == [:pinch]
   expect kinds_of(shapes.circle(8)) == []
 }
+
+test "the start is unclear while it's on a crossing" {
+  expect kinds_of(shapes.eight(each(-10, 0, 10), 130)) == [:start]
+  expect kinds_of(shapes.eight(each(-14, 14), 130)) == []
+}
+
+test "beside a narrow crossing, the start is unclear while it's on both strands" {
+  expect kinds_of(shapes.eight(25, 40)) == [:start]
+  expect kinds_of(shapes.eight(40, 40)) == []
+}

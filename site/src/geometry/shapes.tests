@@ -43,3 +43,18 @@ pub fn scattered(seed: u64, count: Size) -> List<Point> {
 pub fn circle(radius: Int) -> List<Point> {
   [(1, 0), (0, 1), (-1, 0), (0, -1)].map(((x, y)) => Point(450 + radius * x, 330 + radius * y))
 }
+
+// A figure of eight that crosses itself at (450, 330), where each strand climbs by `rise` in 200.
+// It starts `offset` to the right of there.
+pub fn eight(offset: Int, rise: Int) -> List<Point> {
+  [
+    Point(450 + offset, 330 - offset * rise / 200),
+    Point(650, 330 - rise),
+    Point(780, 330),
+    Point(650, 330 + rise),
+    Point(450 + offset, 330 + offset * rise / 200),
+    Point(250, 330 - rise),
+    Point(120, 330),
+    Point(250, 330 + rise),
+  ]
+}

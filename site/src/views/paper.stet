@@ -87,7 +87,7 @@ view Handles() {
   for index, point in editor.diagram.points key index {
     <circle
       class="handle"
-      class.covering={covers_crossing(point.spot())}
+      class.covering={index > 0 and covers_crossing(point.spot())}
       class.start={index == 0}
       class.selected={editor.selected == index}
       cx={point.x}
@@ -103,7 +103,8 @@ view Handles() {
   }
 }
 
-// A solid handle there would hide which strand is on top.
+// A solid handle there would hide which strand is on top. The start stays solid all the same, since
+// the code is read from it.
 fn covers_crossing(spot: Vector) -> Bool {
   editor.diagram.crossings.all.any(crossing => crossing.meeting.spot().distance(spot) < 18.0)
 }
