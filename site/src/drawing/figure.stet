@@ -1,17 +1,15 @@
 // The shapes that make up a picture of a diagram. The page and the exported files all draw these.
-import ../geometry/curve { Curve, wrap }
-import ../geometry/meetings { Meeting }
+import ../geometry/curve { wrap }
 import ../geometry/vector { Vector }
 import ../knot/coloring { Color, Coloring }
 import ../knot/gauss { Code, Pass }
 import ./diagram { Diagram }
+import ./labels { Label }
 
 pub const rope_width = 7.0
 
 // A piece of rope from one underpass to the next.
 pub data Arc { spots: List<Vector>, color: Color? }
-
-pub data Label { key number: Int, spot: Vector }
 
 // The code is read from `start`, in the direction of the arrow, which is a polygon.
 pub data Figure { arcs: List<Arc>, labels: List<Label>, start: Vector, arrow: List<Vector> }
@@ -19,7 +17,7 @@ pub data Figure { arcs: List<Arc>, labels: List<Label>, start: Vector, arrow: Li
 pub fn Figure.new(diagram: Diagram, coloring: Coloring?) -> Figure {
   Figure {
     arcs: arcs(diagram, coloring),
-    labels: labels(diagram),
+    labels: labels.place(diagram),
     start: diagram.curve.at(0.0).spot,
     arrow: arrow(diagram),
   }
@@ -57,45 +55,6 @@ fn breaks(diagram: Diagram, coloring: Coloring?) -> List<Break> {
       to: pass.along + min(reach, 0.48 * ahead),
       color: coloring.map(it => it.colors[index]),
     })
-  }
-
-  found
-}
-
-const label_room = 16.0
-
-// Each number goes in the first corner of its crossing that has room, or else in the roomiest.
-fn labels(diagram: Diagram) -> List<Label> {
-  var placed = List<Label>()
-  for crossing in diagram.in_travel_order() {
-    spot = corners(diagram.curve, crossing.meeting)
-      .min_by(corner => -room_at(corner, diagram.curve, placed))
-    placed.push(Label { number: crossing.number, spot: spot else crossing.meeting.spot() })
-  }
-
-  placed
-}
-
-fn room_at(spot: Vector, curve: Curve, placed: [Label]) -> F64 {
-  var room = label_room
-  for segment in curve.segments { room = min(room, segment.end.spot.distance(spot)) }
-  for label in placed {
-    room = min(room, label.spot.distance(spot) - label_room / 2.0)
-  }
-
-  room
-}
-
-// A spot in each of a crossing's four corners, apart from those that are too narrow for a number.
-fn corners(curve: Curve, meeting: Meeting) -> List<Vector> {
-  (first, second) =
-    (curve.direction_at(meeting.first.along), curve.direction_at(meeting.second.along))
-  var found = List<Vector>()
-  for bisector in [first.plus(second).unit(), first.minus(second).unit()] {
-    opening = bisector.cross(first).abs()
-    if opening < 0.5 { continue }
-    offset = bisector.times((label_room + 3.0) / opening)
-    found.extend([meeting.spot().plus(offset), meeting.spot().minus(offset)])
   }
 
   found

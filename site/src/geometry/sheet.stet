@@ -21,6 +21,11 @@ pub fn Point.nearest(spot: Vector) -> Point {
 
 pub fn Point.spot(self) -> Vector { Vector(F64(@x), F64(@y)) }
 
+// This is negative for a spot that's off the sheet.
+pub fn distance_to_edge(spot: Vector) -> F64 {
+  min(min(spot.x, F64(width) - spot.x), min(spot.y, F64(height) - spot.y))
+}
+
 // Takes a step from `start`, but stops at the sheet's edge.
 pub fn step_within(start: Vector, step: Vector) -> Vector {
   across = fraction_that_fits(start.x, step.x, F64(width))

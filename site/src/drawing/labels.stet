@@ -1,0 +1,80 @@
+// Where the crossings' numbers are printed.
+import ../geometry/curve { Curve }
+import ../geometry/meetings { Meeting }
+import ../geometry/sheet
+import ../geometry/vector { Vector }
+import ../knot/crossings { Crossing }
+import ./diagram { Diagram }
+
+const label_room = 16.0
+
+// A number is nearer its own crossing than any other by this much, so that the eye can tell.
+const least_lead = 5.0
+
+pub data Label { key number: Int, spot: Vector }
+
+// Each number goes in the first corner of its crossing that has room, or else in the roomiest.
+pub fn place(diagram: Diagram) -> List<Label> {
+  // Each crossing gets one number, which is either right on it or nearer to it than to any other.
+  claim result.size == diagram.crossings.all.size
+  claim every i, own in diagram.in_travel_order() {
+    result[i].number == own.number and belongs_to(own, result[i].spot, diagram.crossings.all)
+  }
+
+  all = diagram.in_travel_order()
+  var placed = List<Label>()
+  for crossing in all {
+    spot = corners(diagram.curve, crossing.meeting)
+      .filter_map(corner => drawn_in(corner, crossing, all))
+      .min_by(corner => -room_at(corner, diagram.curve, placed))
+    placed.push(Label { number: crossing.number, spot: spot else crossing.meeting.spot() })
+  }
+
+  placed
+}
+
+spec fn belongs_to(own: Crossing, spot: Vector, all: [Crossing]) -> Bool {
+  identical(spot, own.meeting.spot()) or every other in all {
+    other.number == own.number
+      or other.meeting.spot().distance(spot) >= own.meeting.spot().distance(spot) + 5.0
+  }
+}
+
+// Brings a spot toward its crossing until it can't be taken for another's.
+fn drawn_in(corner: Vector, own: Crossing, all: [Crossing]) -> Vector? {
+  for tenths in 0..8 {
+    spot = corner.toward(own.meeting.spot(), F64(tenths) / 10.0)
+    if is_beside(spot, own, all) { return spot }
+  }
+
+  none
+}
+
+fn is_beside(spot: Vector, own: Crossing, all: [Crossing]) -> Bool {
+  limit = own.meeting.spot().distance(spot) + least_lead
+  all.all(other => other.number == own.number or other.meeting.spot().distance(spot) >= limit)
+}
+
+fn room_at(spot: Vector, curve: Curve, placed: [Label]) -> F64 {
+  var room = min(label_room, sheet.distance_to_edge(spot))
+  for segment in curve.segments { room = min(room, segment.end.spot.distance(spot)) }
+  for label in placed {
+    room = min(room, label.spot.distance(spot) - label_room / 2.0)
+  }
+
+  room
+}
+
+// A spot in each of a crossing's four corners, which is farther out in a narrow one.
+fn corners(curve: Curve, meeting: Meeting) -> List<Vector> {
+  (first, second) =
+    (curve.direction_at(meeting.first.along), curve.direction_at(meeting.second.along))
+  var found = List<Vector>()
+  for bisector in [first.plus(second).unit(), first.minus(second).unit()] {
+    opening = bisector.cross(first).abs()
+    offset = bisector.times((label_room + 3.0) / max(opening, 0.5))
+    found.extend([meeting.spot().plus(offset), meeting.spot().minus(offset)])
+  }
+
+  found
+}
