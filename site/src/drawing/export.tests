@@ -1,5 +1,8 @@
 import ../geometry/shapes
+import ../geometry/sheet { Point }
 import ./examples { Example }
+import ./picture { Picture, Spot, Stroke, spots_in }
+import ./reshape
 
 expect svg(Example.unknot.diagram(), Style {}).contains(`viewBox="180 60 540 540"`)
 
@@ -18,4 +21,94 @@ test "TikZ has the codes, then a color and a path for each arc, and then the mar
   expect lines.count(line => line.starts_with(`  \draw[strand] (`)) == 3
   expect lines[10] == `  \fill (565.0,110.0) circle[radius=0.8mm];`
   expect lines[12].ends_with(`) {1};`) and lines.size == 16
+}
+
+fn between(text: Str, opening: Str, closing: Str) -> Text {
+  (text.cut_text(opening).1 else panic("{text} has no {opening}")).cut_text(closing).0
+}
+
+fn picture_in_svg(file: Str) -> Picture {
+  var seen = Picture {}
+  for line in file.lines() {
+    if line.starts_with("<polyline") {
+      spots = spots_in(between(line, "points='", "'"))
+      seen.strokes.push(Stroke { spots, color: between(line, "stroke='#", "'") })
+    } else if line.starts_with("<polygon") {
+      seen.arrow = spots_in(between(line, "points='", "'"))
+    } else if line.starts_with("<circle") {
+      seen.dots += spots_in("{between(line, "cx='", "'")},{between(line, "cy='", "'")}")
+    } else if line.starts_with("<text") {
+      base = spots_in("{between(line, " x='", "'")},{between(line, " y='", "'")}")[0]
+      seen.numbers.push((between(line, ">", "<"), Spot { ..base, y: base.y - 7.0 }))
+    }
+  }
+
+  seen
+}
+
+fn picture_in_tikz(file: Str) -> Picture {
+  var seen = Picture {}, color = ""
+  for line in file.lines() {
+    spots = line.split('(').list()[1..].flat_map(part => spots_in(part.cut(')').0))
+    if line.contains(`\definecolor`) {
+      color = between(line, `{HTML}{`, `}`)
+    } else if line.contains(`\draw`) {
+      seen.strokes.push(Stroke { spots, color })
+    } else if line.contains("cycle") {
+      seen.arrow = spots
+    } else if line.contains("circle") {
+      seen.dots += spots
+    } else if line.contains(`\node`) {
+      seen.numbers.push((between(line, `{`, `}`), spots[0]))
+    }
+  }
+
+  seen
+}
+
+fn expect_true_files(diagram: Diagram) {
+  is_colorable = Reading(diagram).is_colorable() else return
+  (as_svg, as_tikz) = (svg(diagram, Style {}), tikz(diagram, Style {}))
+  seen = picture_in_svg(as_svg).findings()
+  expect picture_in_tikz(as_tikz).findings() == seen
+  expect seen.color_count == if is_colorable { 3 } else { 1 }
+
+  written = ["Gauss code: {seen.gauss}", seen.planar, "Writhe: {seen.writhe}"]
+  expect between(as_svg, "<desc>", "</desc>") == written.join("\n")
+  expect as_tikz.starts_with("% {written.join("\n% ")}\n")
+}
+
+test "an example's files carry the codes that a reader finds in their pictures" {
+  expect_true_files(each(Example.all).diagram())
+}
+
+test "any drawing's files carry the codes that a reader finds in their pictures" (
+  seed: u32,
+  flips: List<u8>,
+) {
+  for attempt in 0..10 {
+    diagram = Diagram(shapes.varied(u64(Int(seed) * 10 + attempt)))
+    flipped = diagram.flipped(flips.map(number => Int(number) % 8))
+
+    // Turning round puts the numbers out of order.
+    expect_true_files(if attempt % 2 == 0 { flipped } else { reshape.reversed(flipped) })
+  }
+}
+
+fn expect_readable(points: List<Point>, flips: [Int]) {
+  diagram = Diagram(points).flipped(flips)
+  expect Reading(diagram).code is not none
+  expect_true_files(diagram)
+}
+
+test "the arrow goes past a long row of crossings rather than hide one" {
+  expect_readable(shapes.scattered(1469, 10), [])
+}
+
+test "the arrow keeps off a sharp tip" { expect_readable(shapes.varied(each(59121, 252013)), []) }
+
+test "a break doesn't hide a U-turn" { expect_readable(shapes.varied(37377), [1, 4]) }
+
+test "a number isn't far out between two crossings" {
+  expect_readable(shapes.varied(each(132663, 285851)), [1, 5])
 }

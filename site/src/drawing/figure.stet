@@ -1,5 +1,5 @@
 // The shapes that make up a picture of a diagram. The page and the exported files all draw these.
-import ../geometry/curve { wrap }
+import ../geometry/curve { Curve, gap, wrap }
 import ../geometry/vector { Vector }
 import ../knot/coloring { Color, Coloring }
 import ../knot/gauss { Code, Pass }
@@ -51,8 +51,8 @@ fn breaks(diagram: Diagram, coloring: Coloring?) -> List<Break> {
     behind = wrap(pass.along - passes[(index + count - 1) % count].along, lap)
     ahead = wrap(passes[(index + 1) % count].along - pass.along, lap)
     found.push(Break {
-      from: pass.along - min(reach, 0.48 * behind),
-      to: pass.along + min(reach, 0.48 * ahead),
+      from: pass.along - before_bend(diagram.curve, pass.along, -1.0, min(reach, 0.48 * behind)),
+      to: pass.along + before_bend(diagram.curve, pass.along, 1.0, min(reach, 0.48 * ahead)),
       color: coloring.map(it => it.colors[index]),
     })
   }
@@ -60,13 +60,51 @@ fn breaks(diagram: Diagram, coloring: Coloring?) -> List<Break> {
   found
 }
 
-// The arrow comes soon after the start, but not where it would hide a crossing.
-fn arrow(diagram: Diagram) -> List<Vector> {
-  along = List.filled_by(12, i => 45.0 + 10.0 * F64(i)).first_where(choice => {
-    spot = diagram.curve.at(choice).spot
-    diagram.crossings.all.all(crossing => crossing.meeting.spot().distance(spot) > 28.0)
-  }) else 45.0
+// How far a break can go, forward or back. It stops where the rope begins to turn back, because a
+// reader joins its ends by a straight line, and would put the crossing in the wrong place.
+fn before_bend(curve: Curve, along: F64, way: F64, longest: F64) -> F64 {
+  heading = curve.direction_at(along)
+  var length = 2.0 * rope_width
+  while length < longest and curve.direction_at(along + way * length).dot(heading) > 0.0 {
+    length += 2.0
+  }
 
+  min(length, longest)
+}
+
+// The arrow comes as soon after the start as it has room, or else where it has the most.
+fn place_for_arrow(diagram: Diagram) -> F64 {
+  var along = 45.0, roomiest = (0.0, along)
+  while along < diagram.curve.length {
+    room = room_for_arrow(diagram, along)
+    if room > 1.0 { return along }
+    if room > roomiest.0 { roomiest = (room, along) }
+    along += 10.0
+  }
+
+  roomiest.1
+}
+
+// The room at a place, as a share of what's needed. On a crossing, the arrow would hide it, and on
+// a sharp bend or on two strands, nobody could tell which way it sends them.
+fn room_for_arrow(diagram: Diagram, along: F64) -> F64 {
+  curve = diagram.curve
+  spot = curve.at(along).spot
+  var room = curve.at(along - 10.0).spot.distance(curve.at(along + 10.0).spot) / 18.0
+  for crossing in diagram.crossings.all {
+    room = min(room, (crossing.meeting.spot().distance(spot) - 14.0) / 14.0)
+  }
+
+  for segment in curve.segments {
+    share = segment.end.spot.distance(spot) / 14.0
+    if share < room and gap(segment.end.along, along, curve.length) > 18.0 { room = share }
+  }
+
+  room
+}
+
+fn arrow(diagram: Diagram) -> List<Vector> {
+  along = place_for_arrow(diagram)
   (middle, ahead) = (diagram.curve.at(along).spot, diagram.curve.direction_at(along))
   aside = Vector(-ahead.y, ahead.x)
   outline = [(13.0, 0.0), (-10.0, 11.0), (-5.0, 0.0), (-10.0, -11.0)]

@@ -8,9 +8,6 @@ import ./diagram { Diagram }
 
 const label_room = 16.0
 
-// A number is nearer its own crossing than any other by this much, so that the eye can tell.
-const least_lead = 5.0
-
 pub data Label { key number: Int, spot: Vector }
 
 // Each number goes in the first corner of its crossing that has room, or else in the roomiest.
@@ -36,7 +33,7 @@ pub fn place(diagram: Diagram) -> List<Label> {
 spec fn belongs_to(own: Crossing, spot: Vector, all: [Crossing]) -> Bool {
   identical(spot, own.meeting.spot()) or every other in all {
     other.number == own.number
-      or other.meeting.spot().distance(spot) >= own.meeting.spot().distance(spot) + 5.0
+      or other.meeting.spot().distance(spot) >= own.meeting.spot().distance(spot) * 1.5 + 5.0
   }
 }
 
@@ -50,8 +47,10 @@ fn drawn_in(corner: Vector, own: Crossing, all: [Crossing]) -> Vector? {
   none
 }
 
+// Every other crossing has to be well farther off, since the eye can't place one exactly in its
+// gap.
 fn is_beside(spot: Vector, own: Crossing, all: [Crossing]) -> Bool {
-  limit = own.meeting.spot().distance(spot) + least_lead
+  limit = own.meeting.spot().distance(spot) * 1.5 + 5.0
   all.all(other => other.number == own.number or other.meeting.spot().distance(spot) >= limit)
 }
 

@@ -58,3 +58,12 @@ pub fn eight(offset: Int, rise: Int) -> List<Point> {
     Point(250, 330 + rise),
   ]
 }
+
+// From 4 to 10 points, spread over all of the sheet or as little as a quarter of its width.
+pub fn varied(seed: u64) -> List<Point> {
+  var generator = random.new(seed)
+  (count, shrink) = (4 + generator.below(7), 1 + generator.below(4))
+  List.filled_by(count, _ => {
+    Point(450 + (generator.below(900) - 450) / shrink, 330 + (generator.below(660) - 330) / shrink)
+  })
+}
