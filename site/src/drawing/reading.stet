@@ -11,6 +11,7 @@ pub type Reading {
 }
   claim (@code is not none) == @flaws.is_empty()
   claim if @coloring is some(found) { identical(@code, some(found.code)) }
+  claim if @code is some(code) { (@coloring is not none) == coloring.can_be_colored(code) }
 
 pub fn Reading.new(diagram: Diagram) -> Reading {
   claim if result.code is some(code) {

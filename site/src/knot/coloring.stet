@@ -3,19 +3,30 @@
 import ./gauss { Code, Pass }
 import ./mod_three
 
+part proofs/coloring
+
 pub type Color = blue | red | gold
 
 // `colors[i]` is the color of the edge that leaves `code.passes[i]`.
 pub type Coloring { pub readonly code: Code, pub readonly colors: List<Color> }
-  claim @colors.size == @code.passes.size
-  claim any color in @colors { color != @colors[0] }
-  claim every over, upper in @code.passes {
-    every under, lower in @code.passes {
-      if upper.number == lower.number and upper.is_over and not lower.is_over {
-        obeys_rule(@colors, over, under)
+  claim is_coloring(@colors, @code.passes)
+
+// These use more than one color, and obey the rule at every crossing.
+pub spec fn is_coloring(colors: [Color], passes: [Pass]) -> Bool {
+  colors.size == passes.size
+    and (any color in colors { color != colors[0] })
+    and every over, upper in passes {
+      every under, lower in passes {
+        if upper.number == lower.number and upper.is_over and not lower.is_over {
+          obeys_rule(colors, over, under)
+        }
       }
     }
-  }
+}
+
+pub spec fn can_be_colored(code: Code) -> Bool {
+  any colors: List<Color> { is_coloring(colors, code.passes) }
+}
 
 // The upper strand keeps its color, and the three arcs are all alike or all different.
 spec fn obeys_rule(colors: [Color], over: Int, under: Int) -> Bool {
@@ -30,19 +41,32 @@ spec fn obeys_rule(colors: [Color], over: Int, under: Int) -> Bool {
 // numbers, the rule is that the three at a crossing add up to a multiple of 3.
 pub fn find(code: Code) -> Coloring? {
   claim if result is some(coloring) { identical(coloring.code, code) }
+  claim (result is not none) == can_be_colored(code)
 
   if code.passes.is_empty() { return none }
-  arcs = arc_of_each_edge(code.passes)
-  values = try mod_three.nonzero_solution(equations(code, arcs), code.passes.size / 2)
+  arc_count = code.passes.count(pass => not pass.is_over)
+  arcs = arc_of_each_edge(code.passes, arc_count)
+  sums = equations(code, arcs)
+  values = mod_three.nonzero_solution(sums, arc_count) else {
+    proof none_is_missed(code, arcs, arc_count, sums)
+    return none
+  }
+
   checked(code, arcs.map(arc => Color.all[values[arc]])) else panic("the solver broke the rule")
 }
 
 // Arc 0 is the one that the curve starts on.
-fn arc_of_each_edge(passes: [Pass]) -> List<Int> {
-  var arcs = List<Int>(), arc = 0
-  for pass in passes {
-    if not pass.is_over { arc = (arc + 1) % (passes.size / 2) }
-    arcs.push(arc)
+fn arc_of_each_edge(passes: [Pass], arc_count: Int) -> List<Int> {
+  proved require arc_count > 0
+  claim are_arcs(result, passes, arc_count)
+
+  var arcs = List<Int>(), passed = 0
+  for index, pass in passes {
+    invariant passed == underpasses(passes[..index]) and arcs.size == index
+    invariant every edge, arc in arcs { arc == underpasses(passes[..edge + 1]) % arc_count }
+
+    if not pass.is_over { passed += 1 }
+    arcs.push(passed % arc_count)
   }
 
   arcs
@@ -50,8 +74,13 @@ fn arc_of_each_edge(passes: [Pass]) -> List<Int> {
 
 // The last equation makes arc 0 zero, so that any other value is a second color.
 fn equations(code: Code, arcs: [Int]) -> List<List<Int>> {
+  proved require arcs.size == code.passes.size
+  claim every sum in result { is_fair(sum, code.passes, arcs) }
+
   var sums = List<List<Int>>()
   for visits in code.visits() {
+    invariant every sum in sums { is_fair(sum, code.passes, arcs) }
+
     arriving = edge_before(visits.under, arcs.size)
     sums.push([arcs[visits.over], arcs[visits.under], arcs[arriving]])
   }

@@ -57,10 +57,35 @@ fn passes_through(crossing: Crossing) -> List<Pass> {
 pub data Visits { key number: Int, is_positive: Bool, over: Int, under: Int }
 pub Visits is fields.Fields
 
+spec fn Visits.is_at(self, passes: [Pass]) -> Bool {
+  0 <= @over < passes.size
+    and passes[@over].number == @number
+    and 0 <= @under < passes.size
+    and passes[@under].number == @number
+}
+
+pub spec fn Visits.matches(self, passes: [Pass]) -> Bool {
+  @is_at(passes) and passes[@over].is_over and not passes[@under].is_over
+}
+
 // Lists the crossings in the order that a traveler first reaches them.
 pub fn Code.visits(self) -> List<Visits> {
+  claim every visits in result { visits.matches(@passes) }
+  claim every pass in @passes {
+    any visits in result { visits.number == pass.number }
+  }
+
   var found = Map<Int, Visits>()
   for index, pass in @passes {
+    invariant every done in @passes[..index] { found.has(done.number) }
+    invariant every number, visits in found {
+      visits.number == number and visits.is_at(@passes) and every done in @passes[..index] {
+        if done.number == number {
+          @passes[if done.is_over { visits.over } else { visits.under }].is_over == done.is_over
+        }
+      }
+    }
+
     first = Visits { number: pass.number, is_positive: pass.is_positive, over: index, under: index }
     edit visits = found.get_or_insert(pass.number, first)
     if pass.is_over { visits.over = index } else { visits.under = index }

@@ -8,15 +8,17 @@ pub spec fn solves(values: [Int], sums: [List<Int>]) -> Bool {
 
 pub spec fn total(sum: [Int], values: [Int]) -> Int { sum.sum(term => values.get(term) else 0) }
 
-// Returns values that aren't all zero, if there are such values. The first that isn't zero is 1.
-pub fn nonzero_solution(sums: [List<Int>], unknowns: Size) -> List<Int>? {
-  claim if result is none {
-    every values: List<Int> {
-      if values.size == unknowns and solves(values, sums) {
-        every i in 0..unknowns { values[i] % 3 == 0 }
-      }
+pub spec fn force_zeros(sums: [List<Int>], unknowns: Int) -> Bool {
+  every values: List<Int> {
+    if values.size == unknowns and solves(values, sums) {
+      every i in 0..unknowns { values[i] % 3 == 0 }
     }
   }
+}
+
+// Returns values that aren't all zero, if there are such values. The first that isn't zero is 1.
+pub fn nonzero_solution(sums: [List<Int>], unknowns: Size) -> List<Int>? {
+  claim if result is none { force_zeros(sums, unknowns) }
 
   var rows = List<List<Int>>()
   for sum in sums {
