@@ -11,23 +11,46 @@ pub const fewest_points = 3
 // This bounds the work that a link from someone else can cause.
 pub const most_points = 80
 
-pub data Diagram { points: List<Point>, curve: Curve, crossings: Crossings }
-  where fewest_points <= points.size <= most_points
+pub type Diagram {
+  pub readonly points: List<Point>,
+  pub readonly curve: Curve,
+  pub readonly crossings: Crossings,
+} where fewest_points <= points.size <= most_points
+  // However it was edited, its curve is the one through its points, and it has one crossing for
+  // each of that curve's meetings.
+  claim identical(@curve, Curve(spline.spans_through(@points)))
+  claim @crossings.are_those_of(@curve)
 
 // The alternating diagram through these points, with its crossings numbered in travel order.
 pub fn Diagram.new(take points: List<Point>) -> Diagram {
   curve = Curve(spline.spans_through(points))
   var crossings = Crossings()
-  for index, meeting in meetings.find(curve) {
+  found = meetings.find(curve)
+  for index, meeting in found {
+    invariant identical(crossings.meetings(), found[..index])
+
     crossings.add(Crossing { number: index + 1, meeting, is_first_over: true })
   }
 
   Diagram { points, curve, crossings }.alternating()
 }
 
+pub fn Diagram.from_parts(
+  take points: List<Point>,
+  take curve: Curve,
+  take crossings: Crossings,
+) -> Diagram {
+  proved require identical(curve, Curve(spline.spans_through(points)))
+  proved require crossings.are_those_of(curve)
+
+  Diagram { points, curve, crossings }
+}
+
 pub fn Diagram.meetings(self) -> List<Meeting> { @crossings.all.map(crossing => crossing.meeting) }
 
 pub fn Diagram.in_travel_order(self) -> List<Crossing> {
+  claim is_permutation(result.map(crossing => crossing.meeting), @crossings.meetings())
+
   @crossings.all.sorted_by(crossing => crossing.meeting.first.along)
 }
 
@@ -52,7 +75,10 @@ pub fn Diagram.alternating(self) -> Diagram {
 
 pub fn Diagram.renumbered(self) -> Diagram {
   var crossings = Crossings()
-  for index, crossing in @in_travel_order() {
+  ordered = @in_travel_order()
+  for index, crossing in ordered {
+    invariant identical(crossings.meetings(), ordered[..index].map(done => done.meeting))
+
     crossings.add(Crossing { ..crossing, number: index + 1 })
   }
 

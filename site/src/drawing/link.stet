@@ -25,13 +25,16 @@ pub fn parse(text: Str) -> Diagram? {
   numbers: List<Str> = if numbers_text is some(all) { all.split('_').list() } else { [] }
   if numbers.size != plain.crossings.all.size { return none }
   var crossings = Crossings()
-  for index, crossing in plain.in_travel_order() {
+  ordered = plain.in_travel_order()
+  for index, crossing in ordered {
+    invariant identical(crossings.meetings(), ordered[..index].map(done => done.meeting))
+
     signed = Int(try i32.of(try numbers[index].to_int()))
     if signed == 0 or crossings.has(signed.abs()) { return none }
     crossings.add(Crossing.with_sign(signed.abs(), crossing.meeting, signed > 0))
   }
 
-  Diagram { ..plain, crossings }
+  Diagram.from_parts(plain.points, plain.curve, crossings)
 }
 
 fn parse_point(text: Str) -> Point? {

@@ -12,22 +12,40 @@ pub data Pull { parameter: F64, span_count: Int, goes_over: Bool }
 
 // A crossing that carries on keeps its number and its sign, and so the same strand stays on top.
 pub fn carry_over(before: Crossings, curve: Curve, pull: Pull) -> Crossings {
+  claim result.are_those_of(curve)
+
   found = meetings.find(curve)
-  var after = Crossings(), taken = Set<Int>()
+  var after = Crossings(), fresh = List.filled_by(found.size, index => Int(index))
+  prove identical(picked(found, fresh), found)
   for (_, from, to) in candidates(before, found, curve.length) {
+    invariant every index in fresh { 0 <= index < found.size }
+    invariant is_permutation(after.meetings() + picked(found, fresh), found)
+
     crossing = before.all[from]
-    if taken.has(to) or after.has(crossing.number) { continue }
+    if after.has(crossing.number) { continue }
+    position = fresh.find(to) else continue
+    spec waiting = picked(found, fresh)
+    fresh.remove(position)
+    prove identical(picked(found, fresh), waiting.without(position))
     after.add(Crossing.with_sign(crossing.number, found[to], crossing.is_positive()))
-    taken.add(to)
   }
 
-  for index, meeting in found {
-    if taken.has(index) { continue }
+  spec carried = after.meetings()
+  for done, index in fresh {
+    invariant identical(after.meetings(), carried + picked(found, fresh)[..done])
+
+    meeting = found[index]
     is_first_over = as_next_door(after, meeting, curve.length) else as_pulled(meeting, pull)
     after.add(Crossing { number: unused_number(before, after), meeting, is_first_over })
   }
 
   after
+}
+
+spec fn picked(found: [Meeting], indexes: [Int]) -> [Meeting] {
+  require every index in indexes { 0 <= index < found.size }
+
+  indexes.map(index => found[index])
 }
 
 // Each crossing and meeting that could be the same, by their indexes, with the likeliest first.

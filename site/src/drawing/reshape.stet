@@ -77,14 +77,16 @@ fn bend(
   pulled: Int,
   rope: Rope,
 ) -> Outcome {
+  proved require to.size != points.size or identical(to, spans_through(points))
+
   pull = Pull { parameter: F64(pulled), span_count: from.size, goes_over: rope.goes_over }
-  var tracker = Tracker { curve: diagram.curve, crossings: diagram.crossings, pull }
+  var tracker = Tracker(diagram, pull)
   if from.size != diagram.points.size { tracker.recut(from) }
   tracker.bend(from, to)
   if to.size != points.size { tracker.recut(spans_through(points)) }
 
   if rope.is_solid and tracker.events.has_cut { return Outcome { diagram, is_blocked: true } }
-  bent = Diagram { points, curve: tracker.curve, crossings: tracker.crossings }
+  bent = Diagram.from_parts(points, tracker.curve, tracker.crossings)
   Outcome { diagram: bent, events: tracker.events }
 }
 
@@ -110,5 +112,5 @@ fn retraced(diagram: Diagram, take points: List<Point>, new_distance: fn(F64) ->
 
   curve = Curve(spans_through(points))
   pull = Pull { parameter: 0.0, span_count: points.size, goes_over: true }
-  Diagram { crossings: matching.carry_over(expected, curve, pull), points, curve }
+  Diagram.from_parts(points, curve, matching.carry_over(expected, curve, pull))
 }

@@ -5,6 +5,7 @@ import ../geometry/spline { Span }
 import ../knot/crossings { Crossings }
 import ../knot/gauss { Code }
 import ../knot/moves { Move }
+import ./diagram { Diagram }
 import ./matching { Pull }
 
 const longest_step = 8.0
@@ -20,11 +21,22 @@ pub fn Events.add(edit self, other: Events) {
   if other.has_cut { @has_cut = true }
 }
 
-pub data Tracker { curve: Curve, crossings: Crossings, pull: Pull, events: Events = Events {} }
+pub type Tracker {
+  pub readonly curve: Curve,
+  pub readonly crossings: Crossings,
+  pull: Pull,
+  pub readonly events: Events = Events {},
+}
+  claim @crossings.are_those_of(@curve)
+
+pub fn Tracker.new(diagram: Diagram, pull: Pull) -> Tracker {
+  Tracker { curve: diagram.curve, crossings: diagram.crossings, pull }
+}
 
 // Bends each span of the current shape into the same span of the new one.
 pub fn Tracker.bend(edit self, from: [Span], to: [Span], halvings: Int = 0) {
   require from.size == to.size
+  claim identical(@curve, Curve(to))
 
   is_long = spline.farthest_shift(from, to) > longest_step
   if not is_long {
@@ -42,9 +54,14 @@ pub fn Tracker.bend(edit self, from: [Span], to: [Span], halvings: Int = 0) {
 }
 
 // Goes over to other spans that make the same shape.
-pub fn Tracker.recut(edit self, spans: [Span]) { @accept(@step_to(spans)) }
+pub fn Tracker.recut(edit self, spans: [Span]) {
+  claim identical(@curve, Curve(spans))
 
-data Step { curve: Curve, crossings: Crossings, moves: List<Move>? }
+  @accept(@step_to(spans))
+}
+
+type Step { curve: Curve, crossings: Crossings, moves: List<Move>? }
+  claim @crossings.are_those_of(@curve)
 
 fn Step.is_simple(self) -> Bool { @moves is some(made) and made.size <= 1 }
 

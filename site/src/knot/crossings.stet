@@ -1,4 +1,4 @@
-import ../geometry/curve { Place }
+import ../geometry/curve { Curve, Place }
 import ../geometry/meetings { Meeting }
 
 // A meeting of two strands, with a name and a choice of which one lies on top.
@@ -30,6 +30,12 @@ pub type Crossings { pub readonly all: List<Crossing> }
 
 pub fn Crossings.new() -> Crossings { Crossings { all: [] } }
 
+pub spec fn Crossings.meetings(self) -> [Meeting] { @all.map(crossing => crossing.meeting) }
+
+pub spec fn Crossings.are_those_of(self, curve: Curve) -> Bool {
+  is_permutation(@meetings(), meetings.find(curve))
+}
+
 pub fn Crossings.has(self, number: Int) -> Bool { @all.any(crossing => crossing.number == number) }
 
 pub fn Crossings.add(edit self, crossing: Crossing) {
@@ -42,6 +48,7 @@ pub fn Crossings.add(edit self, crossing: Crossing) {
 // Puts the other strand on top at one crossing.
 pub fn Crossings.flip(edit self, number: Int) {
   claim @all.size == old @all.size
+  claim identical(@meetings(), old @meetings())
   claim every i, before in old @all {
     if before.number == number {
       identical(@all[i], Crossing { ..before, is_first_over: not before.is_first_over })
