@@ -35,7 +35,11 @@ pub fn carry_over(before: Crossings, curve: Curve, pull: Pull) -> Crossings {
     invariant identical(after.meetings(), carried + picked(found, fresh)[..done])
 
     meeting = found[index]
-    is_first_over = as_next_door(after, meeting, curve.length) else as_pulled(meeting, pull)
+
+    // A poke's two crossings have to agree, even if each has an older one nearer to it.
+    is_first_over = as_next_door(after.all[after.all.size - done..], meeting, curve.length)
+      else as_next_door(after.all, meeting, curve.length)
+      else as_pulled(meeting, pull)
     after.add(Crossing { number: unused_number(before, after), meeting, is_first_over })
   }
 
@@ -69,9 +73,9 @@ fn along_both_strands(crossing: Crossing, over: F64, under: F64, lap: F64) -> F6
 }
 
 // If the same two strands cross close by, the one that's on top there is on top here too.
-fn as_next_door(crossings: Crossings, meeting: Meeting, lap: F64) -> Bool? {
+fn as_next_door(crossings: [Crossing], meeting: Meeting, lap: F64) -> Bool? {
   var nearest = reach / 2.0, is_first_over: Bool? = none
-  for crossing in crossings.all {
+  for crossing in crossings {
     if_over = along_both_strands(crossing, meeting.first.along, meeting.second.along, lap)
     if_under = along_both_strands(crossing, meeting.second.along, meeting.first.along, lap)
     if min(if_over, if_under) < nearest {

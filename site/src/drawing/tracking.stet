@@ -72,7 +72,8 @@ fn Tracker.step_to(self, spans: [Span]) -> Step {
 }
 
 fn Tracker.accept(edit self, take step: Step) {
-  @events.add(Events { moves: Set.of(step.moves else []), has_cut: step.moves is none })
+  made = step.moves else moves.at_once(Code(@crossings), Code(step.crossings))
+  @events.add(Events { moves: Set.of(made else []), has_cut: made is none })
   @curve = step.curve
   @crossings = step.crossings
 }

@@ -39,3 +39,13 @@ test "an even number of passes lie between the two at a meeting" (points: [Point
     expect passes.count(along => meeting.first.along < along < meeting.second.along) % 2 == 0
   }
 }
+
+test "no meeting is lost while points that coincide trade their tie breakers" {
+  (a, b) = (Point(665, 543), Point(500, 453))
+  [from, to] = [Point(498, 142), Point(504, 141)].map(moved => {
+    spline.spans_through([a, b, moved, a, b, Point(840, 96), Point(657, 60)])
+  }) else panic("there are two")
+
+  found = find(Curve(spline.halfway(from, to)))
+  expect found.count(meeting => meeting.spot().distance(a.spot()) < 1.0) == 1
+}

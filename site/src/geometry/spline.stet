@@ -81,13 +81,15 @@ pub fn Span.length_bound(self) -> F64 {
   @start.distance(@start_handle) + @start_handle.distance(@end_handle) + @end_handle.distance(@end)
 }
 
-// The shape that's halfway between two with the same number of spans.
+// A shape about halfway between two with the same number of spans. Two points that coincide may
+// trade their tie breakers, so exactly halfway they'd be tied again, and lose their crossing.
 pub fn halfway(from: [Span], to: [Span]) -> List<Span> {
+  share = 0.499
   List.filled_by(from.size, i => Span {
-    start: from[i].start.toward(to[i].start, 0.5),
-    start_handle: from[i].start_handle.toward(to[i].start_handle, 0.5),
-    end_handle: from[i].end_handle.toward(to[i].end_handle, 0.5),
-    end: from[i].end.toward(to[i].end, 0.5),
+    start: from[i].start.toward(to[i].start, share),
+    start_handle: from[i].start_handle.toward(to[i].start_handle, share),
+    end_handle: from[i].end_handle.toward(to[i].end_handle, share),
+    end: from[i].end.toward(to[i].end, share),
   })
 }
 

@@ -13,9 +13,87 @@ data Mark { number: Int, is_over: Bool, is_positive: Bool }
 // The codes are those of a curve a moment apart. Returns none if Reidemeister moves don't explain
 // the difference, as when one strand has gone through another.
 pub fn between(before: Code, after: Code) -> List<Move>? {
-  var earlier = marks(before), later = marks(after)
-  undone = try remove_extras(edit earlier, after)
-  done = try remove_extras(edit later, before)
+  compare(marks(before), marks(after), shared_numbers(before, after))
+}
+
+// The same, for a moment that can't be cut any shorter. A curve of straight segments can make
+// several moves at once, where a smooth one would make them in turn. When a sharp tip folds over,
+// it makes a twist and slides that past any strand across the tip. When two segments line up, a
+// poke ends at one end of them and another begins at the other, with the first one's numbers.
+pub fn at_once(before: Code, after: Code) -> List<Move>? {
+  var shared = shared_numbers(before, after)
+  if with_slides(marks(before), marks(after), shared, 2) is some(moves) { return moves }
+  for number in barely_poked(before) + barely_poked(after) { _ = shared.swap_remove(number) }
+  with_slides(marks(before), marks(after), shared, 2)
+}
+
+fn shared_numbers(before: Code, after: Code) -> Set<Int> {
+  earlier = Set.of(before.passes.map(pass => pass.number))
+  Set.of(after.passes.map(pass => pass.number).filter(number => earlier.has(number)))
+}
+
+// The crossings of each poke that has only just begun, or is just about to end.
+fn barely_poked(code: Code) -> List<Int> {
+  all = edges(marks(code))
+  var numbers = List<Int>()
+  for index in 1..code.passes.size {
+    if code.passes[index].along - code.passes[index - 1].along > 0.5 { continue }
+    (a, b) = all[index - 1]
+    (top_a, top_b) = (Mark { ..a, is_over: true }, Mark { ..b, is_over: true })
+    has_top_edge = all.has((top_a, top_b)) or all.has((top_b, top_a))
+    if has_top_edge and is_poke(top_a, top_b, all) { numbers.extend([a.number, b.number]) }
+  }
+
+  numbers
+}
+
+fn with_slides(earlier: List<Mark>, later: List<Mark>, shared: Set<Int>, most: Int) -> List<Move>? {
+  if compare(earlier, later, shared) is some(moves) { return moves }
+  if most == 0 { return none }
+  choices = slides(earlier, shared).map(slid => (slid, later))
+    + slides(later, shared).map(slid => (earlier, slid))
+  for (from, to) in choices {
+    if with_slides(from, to, shared, most - 1) is some(moves) { return moves + [Move.slide] }
+  }
+
+  none
+}
+
+// What the lap can become by sliding a triangle, of which some corner isn't shared.
+fn slides(lap: List<Mark>, shared: Set<Int>) -> List<List<Mark>> {
+  var found = List<List<Mark>>()
+  for start, mark in lap {
+    if shared.has(mark.number) { continue }
+    for way in [1, -1] {
+      sides = triangle_from(lap, start, way) else continue
+      if not sides.any(((from, to)) => lap[from].is_over and lap[to].is_over) { continue }
+      var slid = lap
+      for (from, to) in sides { slid.swap(from, to) }
+      found.push(slid)
+    }
+  }
+
+  found
+}
+
+// Sets off forward or back and turns left at each crossing. If that goes round a triangle, this
+// returns the indexes at the ends of its sides.
+fn triangle_from(lap: [Mark], start: Int, first_way: Int) -> List<(Int, Int)>? {
+  var sides = List<(Int, Int)>(), from = start, way = first_way
+  for _ in 0..3 {
+    to = (from + way).floor_mod(lap.size)
+    sides.push((from, to))
+    from = try lap.find(Mark { ..lap[to], is_over: not lap[to].is_over })
+    if lap[to].is_over != lap[to].is_positive { way = -way }
+  }
+
+  corners = Set.of(sides.map(side => lap[side.0].number))
+  if from == start and way == first_way and corners.size == 3 { sides } else { none }
+}
+
+fn compare(take earlier: List<Mark>, take later: List<Mark>, shared: Set<Int>) -> List<Move>? {
+  undone = try remove_extras(edit earlier, shared)
+  done = try remove_extras(edit later, shared)
   if is_same_loop(earlier, later) { return undone + done }
   if is_slide(earlier, later) { undone + [Move.slide] + done } else { none }
 }
@@ -28,10 +106,9 @@ fn marks(code: Code) -> List<Mark> {
   })
 }
 
-// Takes out the crossings that `other` doesn't have, by undoing pokes and at most one twist. Two
+// Takes out the crossings that aren't shared, by undoing pokes and at most one twist. Two
 // twists that go at the same moment are really a clasp that was pulled apart.
-fn remove_extras(edit lap: List<Mark>, other: Code) -> List<Move>? {
-  shared = Set.of(other.passes.map(pass => pass.number))
+fn remove_extras(edit lap: List<Mark>, shared: Set<Int>) -> List<Move>? {
   var moves = List<Move>()
   while lap.any(mark => not shared.has(mark.number)) {
     extras = edges(lap).filter(((a, b)) => not shared.has(a.number) and not shared.has(b.number))

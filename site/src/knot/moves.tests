@@ -21,3 +21,15 @@ test "a triangle can slide only if one of its strands is on top" {
 }
 
 test "flipping a crossing is no move" { expect moves(trefoil, "O1+ O2- O3+ U1+ U2- U3+") is none }
+
+test "a tip can fold over a strand that's between its sides, but only one way" {
+  before = code_of("U1- O2- U2- O1-")
+  expect between(before, code_of("U5+ U1- O2- O5+ O1- U2-")) is none
+  expect at_once(before, code_of("U5+ U1- O2- O5+ O1- U2-")) == [:twist, :slide]
+  expect at_once(before, code_of("O5- U1- O2- U5- O1- U2-")) is none
+}
+
+test "several moves at once don't explain a real cut" {
+  expect at_once(code_of(trefoil), code_of(each("U2+ O2+", "U2+ O1+ U1+ O3+ U3+ O2+"))) is none
+  expect at_once(code_of("O1- U2- O2- U1-"), code_of("")) is none
+}

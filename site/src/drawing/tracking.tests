@@ -1,0 +1,116 @@
+import ../geometry/shapes
+import ../geometry/sheet { Point }
+import ../geometry/spline { spans_through }
+import ../knot/jones
+import ./reshape { Rope, move_point }
+
+data Drag { diagram: Diagram, index: Int, target: Point, goes_over: Bool }
+
+fn wild_drag(seed: Int) -> Drag {
+  diagram = Diagram(shapes.varied(u64(seed))).flipped([1 + seed % 3, 2 + seed % 5])
+  target = shapes.scattered(u64(seed + 1), 1)[0]
+  Drag { index: seed % diagram.points.size, diagram, target, goes_over: seed % 2 == 0 }
+}
+
+// Dropping one point on another makes the sharpest tips and the closest strands.
+fn drag_onto_point(seed: Int) -> Drag {
+  drag = wild_drag(seed)
+  points = drag.diagram.points
+  Drag { ..drag, target: points[(drag.index + 1 + seed / 2 % 3) % points.size] }
+}
+
+// The diagrams that a hand goes through, if it moves about 4 units at a time.
+fn Drag.motions(self) -> List<(Diagram, reshape.Outcome)> {
+  start = @diagram.points[@index].spot()
+  count = (start.distance(@target.spot()) / 4.0).ceil().to_int_clamped(1, 1000)
+  var motions = List<(Diagram, reshape.Outcome)>(), before = @diagram
+  for step in 1..=count {
+    point = Point.nearest(start.toward(@target.spot(), F64(step) / F64(count)))
+    outcome = move_point(before, @index, point, Rope { goes_over: @goes_over })
+    motions.push((before, outcome))
+    before = outcome.diagram
+  }
+
+  motions
+}
+
+// The short edges that run from over one crossing to under another, as those crossings' numbers.
+fn descents(tracker: Tracker) -> List<(Int, Int)> {
+  passes = Code(tracker.crossings).passes
+  var found = List<(Int, Int)>()
+  for index, a in passes {
+    b = passes[(index + 1) % passes.size]
+    if a.is_over == b.is_over or a.number == b.number { continue }
+    if curve.gap(a.along, b.along, tracker.curve.length) > 15.0 { continue }
+    found.push(if a.is_over { (a.number, b.number) } else { (b.number, a.number) })
+  }
+
+  found
+}
+
+// A rope really passes through itself when a clasp comes apart, or when three strands meet that
+// each lie over the next.
+fn is_real_cut(before: Tracker, after: Tracker) -> Bool {
+  gone =
+    descents(before).filter(((a, b)) => not after.crossings.has(a) and not after.crossings.has(b))
+  gone.any(((a, b)) => gone.has((b, a))) or [descents(before), descents(after)].any(edges => {
+    edges.any(((a, b)) => edges.any(((from, c)) => from == b and edges.has((c, a))))
+  })
+}
+
+// Closes in on the moment of a reported cut, to see whether it's a real one.
+fn has_real_cut(before: Tracker, from: [Span], to: [Span]) -> Bool {
+  var after = Tracker { ..before, events: Events {} }
+  after.bend(from, to)
+  if not after.events.has_cut { return false }
+  if spline.farthest_shift(from, to) < 0.001 { return is_real_cut(before, after) }
+
+  middle = spline.halfway(from, to)
+  if has_real_cut(before, from, middle) { return true }
+  var midway = copy before
+  midway.bend(from, middle)
+  has_real_cut(midway, middle, to)
+}
+
+// For each motion that's reported as a cut, whether it really is one.
+fn Drag.cuts(self) -> List<Bool> {
+  pull = Pull { parameter: F64(@index), span_count: @diagram.points.size, goes_over: @goes_over }
+  @motions().filter(((_, outcome)) => outcome.events.has_cut).map(((before, outcome)) => {
+    (from, to) = (spans_through(before.points), spans_through(outcome.diagram.points))
+    has_real_cut(Tracker(before, pull), from, to)
+  })
+}
+
+test "every cut that a wild drag reports is a real one" (seed: u32) {
+  set_time_limit(120s)
+  expect not wild_drag(seed).cuts().has(false)
+}
+
+test "moves that are made at the same moment aren't a cut" {
+  expect not wild_drag(each(767, 3282)).cuts().has(false)
+}
+
+test "a tip that folds over another strand isn't a cut" {
+  expect drag_onto_point(each(405, 1413, 2458)).cuts() == []
+}
+
+// The known false alarm is among strands that lie along each other, whose crossings jump about. The
+// one here is a curve of four points that's folded flat.
+test "of 200 points dropped on others, one brings a false report of a cut" {
+  set_time_limit(300s)
+  cuts = List.filled_by(200, index => drag_onto_point(100 + index).cuts())
+  expect cuts.count(drag => drag.has(false)) == 1 and cuts[130] == [false]
+  expect cuts.count(drag => drag.has(true)) > 50
+}
+
+fn Drag.hides_no_cut(self) -> Bool {
+  @motions().all(((before, outcome)) => {
+    (earlier, later) = (jones.of(Code(before.crossings)), jones.of(Code(outcome.diagram.crossings)))
+    outcome.events.has_cut or earlier is none or later is none or earlier == later
+  })
+}
+
+test "dropping a point on another never changes the knot unreported" (seed: u32) {
+  set_time_limit(120s)
+  expect drag_onto_point(seed).hides_no_cut()
+}
