@@ -1,3 +1,4 @@
+import ../geometry/meetings
 import ../geometry/shapes
 import ../geometry/sheet { Point }
 import ../geometry/spline { spans_through }
@@ -113,4 +114,86 @@ fn Drag.hides_no_cut(self) -> Bool {
 test "dropping a point on another never changes the knot unreported" (seed: u32) {
   set_time_limit(120s)
   expect drag_onto_point(seed).hides_no_cut()
+}
+
+// A crossing, by where it is on each strand. `sine` is that of the turn from the upper one to the
+// lower.
+data Tag { number: Int, over: F64, under: F64, sine: F64 }
+
+fn tags(diagram: Diagram) -> List<Tag> {
+  diagram.crossings.all.map(it => Tag {
+    number: it.number,
+    over: it.over().parameter,
+    under: it.under().parameter,
+    sine: if it.is_first_over { it.meeting.sine } else { -it.meeting.sine },
+  })
+}
+
+// Each meeting of a shape, both ways up.
+fn possible_tags(shape: Curve) -> List<Tag> {
+  meetings.find(shape).flat_map(it => [
+    Tag { number: 0, over: it.first.parameter, under: it.second.parameter, sine: it.sine },
+    Tag { number: 0, over: it.second.parameter, under: it.first.parameter, sine: -it.sine },
+  ])
+}
+
+fn rope_between(shape: Curve, a: F64, b: F64) -> F64 {
+  curve.gap(shape.at_parameter(a).along, shape.at_parameter(b).along, shape.length)
+}
+
+// Where a crossing is after a tiny step, or none if there's any doubt, as when it's about to end.
+fn Tag.moved(self, shape: Curve, possible: [Tag]) -> Tag? {
+  [next] = possible.filter(other => {
+    max(rope_between(shape, @over, other.over), rope_between(shape, @under, other.under)) < 8.0
+  }) else return none
+
+  is_clear = next.sine * @sine > 0.01 and rope_between(shape, next.over, next.under) > 20.0
+  if is_clear { Tag { ..next, number: @number } } else { none }
+}
+
+// A slow model of tracking, which takes steps so small that nothing has to be guessed.
+fn follow(before: Diagram, after: Diagram) -> List<Tag> {
+  (from, to) = (spans_through(before.points), spans_through(after.points))
+  count = (spline.farthest_shift(from, to) / 0.5).ceil().to_int_clamped(1, 10_000)
+  var followed = tags(before)
+  for step in 0..=count {
+    t = F64(step) / F64(count)
+    shape = Curve(List.filled_by(from.size, i => Span {
+      start: from[i].start.toward(to[i].start, t),
+      start_handle: from[i].start_handle.toward(to[i].start_handle, t),
+      end_handle: from[i].end_handle.toward(to[i].end_handle, t),
+      end: from[i].end.toward(to[i].end, t),
+    }))
+
+    possible = possible_tags(shape)
+    followed = followed.filter_map(tag => tag.moved(shape, possible))
+  }
+
+  followed
+}
+
+// Returns how many crossings there were at all the motions, and how many the model could follow.
+fn Drag.expect_followed(self) -> (Int, Int) {
+  var total = 0, checked = 0
+  for (before, outcome) in @motions() {
+    total += before.crossings.all.size
+    for tag in follow(before, outcome.diagram) {
+      expect tags(outcome.diagram).first_where(it => it.number == tag.number) == tag
+      checked += 1
+    }
+  }
+
+  (total, checked)
+}
+
+test "each crossing keeps its number and its upper strand through a wild drag" (seed: u32) {
+  set_time_limit(120s)
+  _ = wild_drag(seed).expect_followed()
+}
+
+test "the model follows nearly every crossing, so that it would notice a swap" {
+  set_time_limit(120s)
+  counts = List.filled_by(20, seed => wild_drag(seed).expect_followed())
+  (total, checked) = (counts.sum(count => count.0), counts.sum(count => count.1))
+  expect total > 3000 and checked * 100 > total * 95
 }
