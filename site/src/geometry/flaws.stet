@@ -125,6 +125,6 @@ fn touch_at_corner(curve: Curve, index: Int, other: Segment) -> Vector? {
 
   // A sharp corner can turn past parallel without either of its segments being so.
   (before, after) = (arriving.sine_to(other), leaving.sine_to(other))
-  if before.abs() >= least_sine and before * after > 0.0 { return none }
+  if min(before.abs(), after.abs()) >= least_sine and before * after > 0.0 { return none }
   corner.spot.toward(nearest.spot, 0.5)
 }
