@@ -1,5 +1,6 @@
 // What can be read off a drawing. The page gets its code and its coloring only from here.
 import ../geometry/flaws { Flaw }
+import ../geometry/legibility
 import ../knot/coloring { Coloring }
 import ../knot/gauss { Code }
 import ./diagram { Diagram }
@@ -14,9 +15,8 @@ pub type Reading {
   claim if @code is some(code) { (@coloring is not none) == coloring.can_be_colored(code) }
 
 pub fn Reading.new(diagram: Diagram) -> Reading {
-  claim if result.code is some(code) {
-    flaws.are_separated(diagram.meetings()) and identical(code, Code(diagram.crossings))
-  }
+  claim (result.code is not none) == legibility.is_legible(diagram.curve, diagram.meetings())
+  claim if result.code is some(code) { identical(code, Code(diagram.crossings)) }
 
   found = flaws.find(diagram.curve, diagram.meetings())
   if not found.is_empty() { return Reading { flaws: found, code: none, coloring: none } }

@@ -1,6 +1,7 @@
 // The places where a drawing can't be read. An exact tangency is too rare to be worth testing for,
 // so these are the places that look like one at the width that the rope is drawn.
 import ./curve { Curve, Place, Segment, gap }
+import ./legibility
 import ./meetings { Meeting }
 import ./vector { Vector }
 
@@ -23,36 +24,40 @@ pub table Kind | label: Str        | advice: Str {
 
 pub data Flaw { kind: Kind, spot: Vector }
 
-// No two strands cross at a glancing angle, and no two crossings are on top of each other.
-pub spec fn are_separated(found: [Meeting]) -> Bool {
-  every later, meeting in found {
-    meeting.sine.abs() >= least_sine and every earlier in 0..later {
-      found[earlier].spot().distance(meeting.spot()) >= least_crossing_distance
-    }
-  }
-}
-
 pub fn find(curve: Curve, found: [Meeting]) -> List<Flaw> {
-  claim if result.is_empty() { are_separated(found) }
+  claim result.is_empty() == legibility.is_legible(curve, found)
 
   var flaws = List<Flaw>()
   if curve.length < shortest_loop { flaws.push(Flaw { kind: :pinch, spot: curve.start().spot }) }
-  for later, meeting in found {
-    for earlier in 0..later {
-      note(edit flaws, crowding(found[earlier], meeting, curve.length))
-    }
-
-    note(edit flaws, flaw_at(meeting, curve.length))
-    note(edit flaws, third_strand(meeting, curve))
-  }
-
-  for touch in touches(curve) { note(edit flaws, Flaw { kind: :tangency, spot: touch }) }
+  note_crossings(edit flaws, curve, found)
+  note_touches(edit flaws, curve)
   note(edit flaws, unclear_start(curve, found))
   flaws
 }
 
+fn note_crossings(edit flaws: List<Flaw>, curve: Curve, found: [Meeting]) {
+  claim flaws.is_empty() == (old flaws.is_empty() and legibility.are_clear(curve, found))
+
+  for later, meeting in found {
+    invariant flaws.is_empty()
+      == (old flaws.is_empty() and legibility.are_clear(curve, found[..later]))
+
+    note_crossing(edit flaws, curve, meeting, found[..later])
+  }
+}
+
+fn note_crossing(edit flaws: List<Flaw>, curve: Curve, meeting: Meeting, earlier: [Meeting]) {
+  claim flaws.is_empty() == (old flaws.is_empty() and legibility.is_clear(curve, meeting, earlier))
+
+  for other in earlier { note(edit flaws, crowding(other, meeting, curve.length)) }
+  note(edit flaws, flaw_at(meeting, curve.length))
+  note(edit flaws, third_strand(meeting, curve))
+}
+
 // One mark is enough for each place.
 fn note(edit flaws: List<Flaw>, found: Flaw?) {
+  claim flaws.is_empty() == (old flaws.is_empty() and found is none)
+
   flaw = found else return
   if flaws.all(other => other.spot.distance(flaw.spot) > 60.0) { flaws.push(flaw) }
 }
@@ -85,6 +90,8 @@ fn third_strand(meeting: Meeting, curve: Curve) -> Flaw? {
 
 // If the starting dot lies on two strands, the picture doesn't say which pass comes first.
 fn unclear_start(curve: Curve, found: [Meeting]) -> Flaw? {
+  claim (result is not none) == legibility.has_unclear_start(curve, found)
+
   start = curve.start()
   is_on_crossing = found.any(meeting => meeting.spot().distance(start.spot) < room_round_crossing)
   if not is_on_crossing and not has_other_strand(curve, start, start) { return none }
@@ -93,6 +100,8 @@ fn unclear_start(curve: Curve, found: [Meeting]) -> Flaw? {
 
 // Whether a strand comes close to `first`, other than those that it and `second` are on.
 fn has_other_strand(curve: Curve, first: Place, second: Place) -> Bool {
+  claim result == legibility.is_grazed(curve, first, second)
+
   for segment in curve.segments {
     length = segment.end.along - segment.start.along
     if segment.start.spot.distance(first.spot) > room_round_crossing + length { continue }
@@ -110,13 +119,25 @@ fn is_on_strand(place: Place, first: Place, second: Place, lap: F64) -> Bool {
 }
 
 // The places where two strands run side by side and touch, whether or not they cross.
-fn touches(curve: Curve) -> List<Vector> {
-  meetings.close_pairs(curve, clearance).filter_map(((a, b)) => {
-    touch_at_corner(curve, a, curve.segments[b]) else touch_at_corner(curve, b, curve.segments[a])
-  })
+fn note_touches(edit flaws: List<Flaw>, curve: Curve) {
+  claim flaws.is_empty() == (old flaws.is_empty() and not legibility.has_touching_strands(curve))
+
+  pairs = meetings.close_pairs(curve, clearance)
+  for done, (a, b) in pairs {
+    invariant flaws.is_empty()
+      == (old flaws.is_empty()
+        and every (earlier, later) in pairs[..done] { not legibility.touch(curve, earlier, later) })
+
+    spot =
+      touch_at_corner(curve, a, curve.segments[b]) else touch_at_corner(curve, b, curve.segments[a])
+    note(edit flaws, Flaw { kind: :tangency, spot: spot else continue })
+  }
 }
 
 fn touch_at_corner(curve: Curve, index: Int, other: Segment) -> Vector? {
+  proved require 0 <= index < curve.segments.size
+  claim (result is not none) == legibility.end_touches(curve, index, other)
+
   (arriving, leaving) = (curve.segments[index], curve.segments[(index + 1) % curve.segments.size])
   corner = arriving.end
   nearest = other.nearest(corner.spot)
