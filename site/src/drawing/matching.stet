@@ -13,6 +13,11 @@ pub data Pull { parameter: F64, span_count: Int, goes_over: Bool }
 // A crossing that carries on keeps its number and its sign, and so the same strand stays on top.
 pub fn carry_over(before: Crossings, curve: Curve, pull: Pull) -> Crossings {
   claim result.are_those_of(curve)
+  claim every earlier in before.all {
+    every later in result.all {
+      if later.number == earlier.number { later.is_positive() == earlier.is_positive() }
+    }
+  }
 
   found = meetings.find(curve)
   var after = Crossings(), fresh = List.filled_by(found.size, index => Int(index))
@@ -95,6 +100,7 @@ fn as_pulled(meeting: Meeting, pull: Pull) -> Bool {
 
 fn unused_number(before: Crossings, after: Crossings) -> Int {
   claim not before.has(result) and not after.has(result)
+  claim result >= 1 and every lower in 1..result { before.has(lower) or after.has(lower) }
 
   var number = 1
   while before.has(number) or after.has(number) { number += 1 }
