@@ -21,9 +21,8 @@ pub fn place(diagram: Diagram) -> List<Label> {
   all = diagram.in_travel_order()
   var placed = List<Label>()
   for crossing in all {
-    spot = corners(diagram.curve, crossing.meeting)
-      .filter_map(corner => drawn_in(corner, crossing, all))
-      .min_by(corner => -room_at(corner, diagram.curve, placed))
+    choices = corners(diagram.curve, crossing.meeting).filter_map(it => drawn_in(it, crossing, all))
+    spot = roomiest(choices, diagram.curve, placed)
     placed.push(Label { number: crossing.number, spot: spot else crossing.meeting.spot() })
   }
 
@@ -52,6 +51,21 @@ fn drawn_in(corner: Vector, own: Crossing, all: [Crossing]) -> Vector? {
 fn is_beside(spot: Vector, own: Crossing, all: [Crossing]) -> Bool {
   limit = own.meeting.spot().distance(spot) * 1.5 + 5.0
   all.all(other => other.number == own.number or other.meeting.spot().distance(spot) >= limit)
+}
+
+fn roomiest(choices: [Vector], curve: Curve, placed: [Label]) -> Vector? {
+  claim if result is some(spot) {
+    any choice in choices { identical(choice, spot) }
+  }
+
+  var best: Vector? = none, most = 0.0
+  for choice in choices {
+    room = room_at(choice, curve, placed)
+    if room == label_room { return choice }
+    if best is none or room > most { (best, most) = (choice, room) }
+  }
+
+  best
 }
 
 fn room_at(spot: Vector, curve: Curve, placed: [Label]) -> F64 {

@@ -66,10 +66,6 @@ fn Bounds.new(index: Int, segment: Segment) -> Bounds {
   }
 }
 
-fn Bounds.reaches(self, other: Bounds, reach: F64) -> Bool {
-  other.top <= @bottom + reach and other.left <= @right + reach
-}
-
 // The two segments aren't joined end to end, and the boxes round them are within `reach`.
 pub spec fn are_close(curve: Curve, earlier: Int, later: Int, reach: F64) -> Bool {
   count = curve.segments.size
@@ -116,9 +112,12 @@ pub fn close_pairs(curve: Curve, reach: F64) -> List<(Int, Int)> {
         break
       }
 
-      if not (box.reaches(other, reach) and other.reaches(box, reach)) { continue }
+      if not (other.top <= box.bottom + reach and box.top <= other.bottom + reach) { continue }
       (earlier, later) = (min(box.index, other.index), max(box.index, other.index))
-      if 1 < later - earlier < count - 1 { pairs.push((earlier, later)) }
+      if not (1 < later - earlier < count - 1) { continue }
+      if other.left <= box.right + reach and box.left <= other.right + reach {
+        pairs.push((earlier, later))
+      }
     }
   }
 
