@@ -20,7 +20,12 @@ pub fn place(diagram: Diagram) -> List<Label> {
 
   all = diagram.in_travel_order()
   var placed = List<Label>()
-  for crossing in all {
+  for index, crossing in all {
+    invariant placed.size == index
+    invariant every i, label in placed {
+      label.number == all[i].number and belongs_to(all[i], label.spot, all)
+    }
+
     choices = corners(diagram.curve, crossing.meeting).filter_map(it => drawn_in(it, crossing, all))
     spot = roomiest(choices, diagram.curve, placed)
     placed.push(Label { number: crossing.number, spot: spot else crossing.meeting.spot() })
@@ -38,6 +43,8 @@ spec fn belongs_to(own: Crossing, spot: Vector, all: [Crossing]) -> Bool {
 
 // Brings a spot toward its crossing until it can't be taken for another's.
 fn drawn_in(corner: Vector, own: Crossing, all: [Crossing]) -> Vector? {
+  claim if result is some(spot) { belongs_to(own, spot, all) }
+
   for tenths in 0..8 {
     spot = corner.toward(own.meeting.spot(), F64(tenths) / 10.0)
     if is_beside(spot, own, all) { return spot }
