@@ -75,10 +75,7 @@ pub fn Diagram.alternating(self) -> Diagram {
 
 pub fn Diagram.renumbered(self) -> Diagram {
   var crossings = Crossings()
-  ordered = @in_travel_order()
-  for index, crossing in ordered {
-    invariant identical(crossings.meetings(), ordered[..index].map(done => done.meeting))
-
+  for index, crossing in @in_travel_order() {
     crossings.add(Crossing { ..crossing, number: index + 1 })
   }
 

@@ -38,12 +38,7 @@ pub fn find(curve: Curve, found: [Meeting]) -> List<Flaw> {
 fn note_crossings(edit flaws: List<Flaw>, curve: Curve, found: [Meeting]) {
   claim flaws.is_empty() == (old flaws.is_empty() and legibility.are_clear(curve, found))
 
-  for later, meeting in found {
-    invariant flaws.is_empty()
-      == (old flaws.is_empty() and legibility.are_clear(curve, found[..later]))
-
-    note_crossing(edit flaws, curve, meeting, found[..later])
-  }
+  for later, meeting in found { note_crossing(edit flaws, curve, meeting, found[..later]) }
 }
 
 fn note_crossing(edit flaws: List<Flaw>, curve: Curve, meeting: Meeting, earlier: [Meeting]) {

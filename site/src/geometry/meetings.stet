@@ -90,17 +90,14 @@ pub fn close_pairs(curve: Curve, reach: F64) -> List<(Int, Int)> {
   boxes = boxes_from_left(curve)
   var pairs = List<(Int, Int)>()
   for position, box in boxes {
-    invariant every (earlier, later) in pairs { are_close(curve, earlier, later, reach) }
     invariant every a in 0..position {
       every b in a + 1..count {
         is_listed(pairs, curve, boxes[a].index, boxes[b].index, reach)
       }
     }
 
-    spec before = pairs
     for next in position + 1..count {
       invariant every (earlier, later) in pairs { are_close(curve, earlier, later, reach) }
-      invariant every pair in before { pairs.has(pair) }
       invariant every b in position + 1..next {
         is_listed(pairs, curve, box.index, boxes[b].index, reach)
       }
@@ -143,7 +140,6 @@ fn boxes_from_left(curve: Curve) -> List<Bounds> {
   }
 
   var boxes = List.filled_by(curve.segments.size, index => Bounds(index, curve.segments[index]))
-  prove every index in 0..boxes.size { boxes[index].index == index }
   boxes.sort_by(box => box.left)
   boxes
 }

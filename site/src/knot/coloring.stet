@@ -61,10 +61,7 @@ fn arc_of_each_edge(passes: [Pass], arc_count: Int) -> List<Int> {
   claim are_arcs(result, passes, arc_count)
 
   var arcs = List<Int>(), passed = 0
-  for index, pass in passes {
-    invariant passed == underpasses(passes[..index]) and arcs.size == index
-    invariant every edge, arc in arcs { arc == underpasses(passes[..edge + 1]) % arc_count }
-
+  for pass in passes {
     if not pass.is_over { passed += 1 }
     arcs.push(passed % arc_count)
   }
@@ -79,8 +76,6 @@ fn equations(code: Code, arcs: [Int]) -> List<List<Int>> {
 
   var sums = List<List<Int>>()
   for visits in code.visits() {
-    invariant every sum in sums { is_fair(sum, code.passes, arcs) }
-
     arriving = edge_before(visits.under, arcs.size)
     sums.push([arcs[visits.over], arcs[visits.under], arcs[arriving]])
   }

@@ -22,16 +22,14 @@ pub fn nonzero_solution(sums: [List<Int>], unknowns: Size) -> List<Int>? {
 
   var rows = List<List<Int>>()
   for sum in sums {
-    invariant every row in rows { follows(row, sums, unknowns) }
-
     row = List.filled_by(unknowns, i => Int(sum.count(term => term == i)) % 3)
     proof tally_follows(row, sum, sums, unknowns)
     rows.push(row)
   }
 
   for column in 0..unknowns {
-    invariant every row in rows { follows(row, sums, unknowns) }
-    invariant is_reduced(rows, column)
+    // No row rules out a solution of the given equations, and the earlier columns are done.
+    invariant is_reduced(rows, column) and every row in rows { follows(row, sums, unknowns) }
 
     if not eliminate(edit rows, column, proof_only(sums), proof_only(unknowns)) {
       return solution_with_free(rows, column, unknowns)

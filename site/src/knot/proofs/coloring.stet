@@ -37,15 +37,6 @@ spec fn shades(colors: [Color], passes: [Pass], count: Int) -> [Int] {
   if passes[count - 1].is_over { earlier } else { earlier + [shade(colors, count - 1)] }
 }
 
-proof fn overpass_keeps_color(colors: [Color], code: Code, over: Int) {
-  require is_coloring(colors, code.passes), 0 <= over < colors.size, code.passes[over].is_over
-  claim colors[over] == colors[edge_before(over, colors.size)]
-
-  prove any lower in code.passes {
-    lower.number == code.passes[over].number and not lower.is_over
-  }
-}
-
 proof fn arc_has_one_shade(colors: [Color], code: Code, count: Int) {
   require is_coloring(colors, code.passes), 0 <= count <= colors.size
   claim every edge in 0..count {
@@ -53,10 +44,7 @@ proof fn arc_has_one_shade(colors: [Color], code: Code, count: Int) {
       == shade(colors, edge)
   }
 
-  if count > 0 {
-    arc_has_one_shade(colors, code, count - 1)
-    if code.passes[count - 1].is_over { overpass_keeps_color(colors, code, count - 1) }
-  }
+  if count > 0 { arc_has_one_shade(colors, code, count - 1) }
 }
 
 proof fn fair_sum_holds(sum: [Int], values: [Int], colors: [Color], passes: [Pass], arcs: [Int]) {
@@ -73,17 +61,16 @@ proof fn none_is_missed(code: Code, arcs: [Int], arc_count: Int, sums: [List<Int
     if is_coloring(colors, code.passes) { false }
   } by {
     arc_has_one_shade(colors, code, colors.size)
+
+    // The arcs' shades solve the equations.
     spec values = shades(colors, code.passes, colors.size)[..arc_count]
-    prove shades(colors, code.passes, colors.size)
-        .get(underpasses(code.passes[..colors.size - 1 + 1]))
-      == shade(colors, colors.size - 1)
-    prove every edge, arc in arcs { values.get(arc) == shade(colors, edge) }
     prove every sum in sums { mod_three.total(sum, values) % 3 == 0 } by {
       fair_sum_holds(sum, values, colors, code.passes, arcs)
     }
 
-    prove mod_three.solves(values, sums)
     prove every i in 0..arc_count { values[i] % 3 == 0 }
+
+    // So they're all zero, and there's only one color.
     prove every edge in 0..colors.size { shade(colors, edge) == 0 }
   }
 }

@@ -54,7 +54,6 @@ proof fn mix_follows(
     if values.size == unknowns and solves(values, sums) { weighted(mix, values, unknowns) % 3 == 0 }
   } by {
     mix_weight(mix, row, factor, other, values, unknowns)
-    cases factor
   }
 }
 
@@ -66,16 +65,7 @@ proof fn mix_weight(mix: [Int], row: [Int], factor: Int, other: [Int], values: [
       - weighted(mix, values, count)
   ) % 3 == 0
 
-  if count > 0 {
-    mix_weight(mix, row, factor, other, values, count - 1)
-    remainder_weighs_alike(row[count - 1] + factor * other[count - 1], values[count - 1])
-  }
-}
-
-proof fn remainder_weighs_alike(coefficient: Int, value: Int) {
-  claim (coefficient * value - coefficient % 3 * value) % 3 == 0
-
-  prove coefficient * value - coefficient % 3 * value == 3 * (coefficient / 3 * value)
+  if count > 0 { mix_weight(mix, row, factor, other, values, count - 1) }
 }
 
 spec fn is_tally(row: [Int], sum: [Int]) -> Bool {
@@ -100,7 +90,6 @@ proof fn tally_weight(row: [Int], sum: [Int], values: [Int], count: Int) {
   if count > 0 {
     tally_weight(row, sum, values, count - 1)
     one_more_unknown(sum, values, count - 1)
-    remainder_weighs_alike(sum.count(term => term == count - 1), values[count - 1])
   }
 }
 
@@ -118,20 +107,5 @@ proof fn only_zero(rows: [List<Int>], sums: [List<Int>], unknowns: Int) {
     if values.size == unknowns and solves(values, sums) {
       every i in 0..unknowns { values[i] % 3 == 0 }
     }
-  } by {
-    prove every i in 0..unknowns { values[i] % 3 == 0 } by {
-      unit_weight(rows[i], i, values, unknowns)
-    }
   }
-}
-
-proof fn unit_weight(row: [Int], index: Int, values: [Int], count: Int) {
-  require row.size == values.size, 0 <= index < row.size, 0 <= count <= row.size
-  require every i in 0..row.size {
-    row[i] == if i == index { 1 } else { 0 }
-  }
-
-  claim weighted(row, values, count) == if index < count { values[index] } else { 0 }
-
-  if count > 0 { unit_weight(row, index, values, count - 1) }
 }
