@@ -27,3 +27,12 @@ test "each number is on the sheet, and plainly beside its own crossing" (seed: u
     if Reading(diagram).code is not none { expect_clear_numbers(diagram) }
   }
 }
+
+test "a number keeps clear of the sheet's edge" {
+  stops = [
+    (300, 300), (110, 250), (24, 330), (24, 420), (60, 400), (24, 330), (24, 240), (200, 100),
+  ]
+  drawn = Diagram(stops.map(((x, y)) => Point(x, y)))
+  labels = place(each(drawn, reshape.reversed(drawn)))
+  expect labels.size == 1 and labels[0].spot.x > 16.0
+}
