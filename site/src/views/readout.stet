@@ -58,8 +58,8 @@ view NoCode() {
   <section class="no-code">
     <h2>"No code for this drawing"</h2>
     <p>
-      "It isn't clear how the strands cross at {editor.reading.flaws.size.with_noun("circled place", "circled places")}. "
-      "Separate them, and the code and the invariants will come back."
+      "The picture can't be read at {editor.reading.flaws.size.with_noun("circled place", "circled places")}. "
+      "Make room there, and the code and the invariants will come back."
     </p>
   </section>
 }
