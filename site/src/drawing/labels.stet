@@ -41,12 +41,14 @@ spec fn belongs_to(own: Crossing, spot: Vector, all: [Crossing]) -> Bool {
   }
 }
 
-// Brings a spot toward its crossing until it can't be taken for another's.
+// Brings a spot toward its crossing until it can't be taken for another's. In a drawing with a
+// code, crossings are 18 apart, so 5 away is always near enough.
 fn drawn_in(corner: Vector, own: Crossing, all: [Crossing]) -> Vector? {
   claim if result is some(spot) { belongs_to(own, spot, all) }
 
-  for tenths in 0..8 {
-    spot = corner.toward(own.meeting.spot(), F64(tenths) / 10.0)
+  innermost = own.meeting.spot().toward(corner, 5.0 / own.meeting.spot().distance(corner))
+  for tenths in 0..=10 {
+    spot = corner.toward(innermost, F64(tenths) / 10.0)
     if is_beside(spot, own, all) { return spot }
   }
 

@@ -36,3 +36,9 @@ test "a number keeps clear of the sheet's edge" {
   labels = place(each(drawn, reshape.reversed(drawn)))
   expect labels.size == 1 and labels[0].spot.x > 16.0
 }
+
+test "a crossing that's hemmed in on every side still has its number beside it" {
+  diagram = Diagram(shapes.scattered(70202661965, 8))
+  expect Reading(diagram).code is not none
+  expect_clear_numbers(diagram)
+}
