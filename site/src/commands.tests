@@ -41,6 +41,13 @@ test "the keyboard moves, adds and removes points, and chooses the start" {
   expect code(tab) == "O3+ U1+ O2+ U3+ O1+ U2+" and point(tab, 1) == "160,398"
 }
 
+test "a cut that's made with the arrow keys is reported" {
+  tab = open_tab("/")
+  tab.click("Figure-eight")
+  for _ in 0..16 { tab.press_in("Point 6", "up") }
+  expect figures(tab) == ["2", "+2", "No"] and headline(tab) == "The rope passed through itself."
+}
+
 test "the last three points can't be removed" {
   tab = open_tab("/")
   for _ in 0..7 { tab.press_in("Point 1", "delete") }

@@ -88,6 +88,15 @@ test "a cut is reported even when the answer stays the same" {
   expect figures(tab)[2] == "No" and headline(tab) == "The rope passed through itself."
 }
 
+test "a cut is reported when the code comes back, if the drag stopped at the tangency" {
+  tab = open_tab("/")
+  tab.click("Figure-eight")
+  drag(tab, [(450, 195), (450, 50)])
+  expect headline(tab) == "Tangency."
+  drag(tab, [(450, 50), (450, 24)])
+  expect figures(tab) == ["2", "+2", "No"] and headline(tab) == "The rope passed through itself."
+}
+
 test "each number is drawn beside its own crossing" {
   tab = open_tab("/")
   tab.click("Carrick mat")
