@@ -34,6 +34,10 @@ pub fn Draft.edited(self, take outcome: Outcome) -> Draft {
   claim result.earlier_answer
     == if @reading.code is none { @earlier_answer } else { @reading.is_colorable() }
 
+  // Nor can a cut, which always happens in such a drawing. No cut is made up, either.
+  claim result.events.has_cut
+    == (outcome.events.has_cut or (@reading.code is none and @events.has_cut))
+
   Draft {
     reading: Reading(outcome.diagram),
     diagram: outcome.diagram,
@@ -46,6 +50,7 @@ pub fn Draft.edited(self, take outcome: Outcome) -> Draft {
 // The draft after more of the same edit, such as the next motion of a drag.
 pub fn Draft.continued(self, take outcome: Outcome) -> Draft {
   claim result.earlier_answer == @earlier_answer
+  claim result.events.has_cut == (outcome.events.has_cut or @events.has_cut)
 
   outcome.events.add(@events)
   Draft { ..@edited(outcome), earlier_answer: @earlier_answer }

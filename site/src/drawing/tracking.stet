@@ -17,6 +17,8 @@ const most_halvings = 16
 pub data Events { moves: Set<Move> = Set(), has_cut: Bool = false }
 
 pub fn Events.add(edit self, other: Events) {
+  claim @has_cut == (old @has_cut or other.has_cut)
+
   for move in other.moves { @moves.add(move) }
   if other.has_cut { @has_cut = true }
 }
