@@ -5,7 +5,7 @@ import ./reshape { Outcome }
 import ./tracking { Events }
 
 // `earlier_answer` is whether the drawing was three-colorable when it last had a code, before the
-// latest edit began.
+// latest edit began. `events` are those of the latest edit, and any cut since that last code.
 pub type Draft {
   pub readonly diagram: Diagram,
   pub readonly reading: Reading,
@@ -38,6 +38,7 @@ pub fn Draft.edited(self, take outcome: Outcome) -> Draft {
   claim result.events.has_cut
     == (outcome.events.has_cut or (@reading.code is none and @events.has_cut))
 
+  if @reading.code is none and @events.has_cut { outcome.events.has_cut = true }
   Draft {
     reading: Reading(outcome.diagram),
     diagram: outcome.diagram,
