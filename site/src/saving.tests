@@ -40,6 +40,11 @@ test "a damaged link is owned up to" {
   expect tab.is_visible("That link is damaged, so this isn't the drawing that was in it.")
 }
 
+test "a link that a mail program cut short isn't taken for an unknot" {
+  tab = open_tab(open_tab("/").address()[..33], browser: "colleague")
+  expect tab.is_visible("That link is damaged, so this isn't the drawing that was in it.")
+}
+
 test "the page works if its storage is damaged or full" {
   tab = open_blank_tab()
   tab.store(:local, "drawing", "nonsense")
