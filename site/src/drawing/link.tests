@@ -1,3 +1,4 @@
+import ../geometry/shapes
 import ../knot/gauss { Code }
 
 const bow_tie = "250.430_650.230_650.430_250.230"
@@ -5,6 +6,20 @@ const bow_tie = "250.430_650.230_650.430_250.230"
 test "a link gives back the same drawing" (points: [Point; 7], flips: List<Int>) {
   diagram = Diagram(points.map(point => point)).flipped(flips)
   expect parse(write(diagram)) == diagram
+}
+
+fn expect_only_whole(diagram: Diagram) {
+  text = write(diagram)
+  for size in 0..text.size { expect parse(text[..size]) is none }
+  expect parse(text) == diagram
+}
+
+test "a link that's cut short anywhere is refused" (seed: u64) {
+  expect_only_whole(Diagram(shapes.varied(seed)))
+}
+
+test "a link that's cut inside its last number is refused" {
+  expect_only_whole(parse("{bow_tie}~-12") else panic("it's a good link"))
 }
 
 test "a link keeps a crossing's number until the drawing is renumbered" {
