@@ -34,9 +34,9 @@ task save {
   run while not editor.is_dragging
   restart on editor.diagram
 
-  // Just looking at someone's link doesn't replace the saved drawing.
+  // Just looking at someone's link doesn't replace the saved drawing, however it's spelled.
   text = link.write(editor.diagram)
-  if text == router.fragment() { return }
+  if link.parse(router.fragment()).map(link.write) == text { return }
   router.replace("#{text}")
 
   // If storage is full, the address still has the drawing.

@@ -41,7 +41,8 @@ test "a damaged link is owned up to" {
 }
 
 test "a link that a mail program cut short isn't taken for an unknot" {
-  tab = open_tab(open_tab("/").address()[..33], browser: "colleague")
+  four_points = open_tab("/").address().cut_text("_450.250").0
+  tab = open_tab(four_points, browser: "colleague")
   expect tab.is_visible("That link is damaged, so this isn't the drawing that was in it.")
 }
 

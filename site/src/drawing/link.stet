@@ -1,5 +1,6 @@
-// A drawing as text that's safe in an address, such as "250.430_650.230_650.430_250.230~-1". The
-// control points come first. After the "~" are the crossings' numbers in travel order, each with
+// A drawing as text that's safe in an address, such as "34~250.430_650.230_650.430_250.230~-1". It
+// begins with the length of the rest, since a link that's cut short can look like a smaller
+// drawing. Then come the control points, and then the crossings' numbers in travel order, each with
 // its sign, which is enough to tell which strand is on top.
 import ../geometry/sheet { Point }
 import ../knot/crossings { Crossing, Crossings }
@@ -11,11 +12,21 @@ pub fn write(diagram: Diagram) -> Text {
     if crossing.is_positive() { "{crossing.number}" } else { "-{crossing.number}" }
   })
 
-  if numbers.is_empty() { points } else { "{points}~{numbers.join("_")}" }
+  drawing = if numbers.is_empty() { points } else { "{points}~{numbers.join("_")}" }
+  "{drawing.size}~{drawing}"
 }
 
 // Returns none for text that's damaged, or whose crossings aren't those of its curve.
 pub fn parse(text: Str) -> Diagram? {
+  (head, rest) = text.cut('~')
+
+  // Older links, and drawings that were saved with them, begin with the points.
+  size = head.to_int() else return parse_drawing(text)
+  drawing = try rest
+  if drawing.size == size { parse_drawing(drawing) } else { none }
+}
+
+fn parse_drawing(text: Str) -> Diagram? {
   (points_text, numbers_text) = text.cut('~')
   var points = List<Point>()
   for part in points_text.split('_') { points.push(try parse_point(part)) }

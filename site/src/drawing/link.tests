@@ -25,7 +25,12 @@ test "a link that's cut inside its last number is refused" {
 test "a link keeps a crossing's number until the drawing is renumbered" {
   diagram = parse("{bow_tie}~-12") else panic("it's a good link")
   expect Code(diagram.crossings).text() == "U12- O12-"
-  expect write(diagram.renumbered()) == "{bow_tie}~-1"
+  expect write(diagram.renumbered()) == "34~{bow_tie}~-1"
+}
+
+test "an older link, which has no length, opens the same drawing" {
+  expect parse("{bow_tie}~-1").map(write) == "34~{bow_tie}~-1"
+  expect parse("250.430_650.230_650.430").map(write) == "23~250.430_650.230_650.430"
 }
 
 test "a link whose crossings don't match its curve is refused" {
