@@ -3,6 +3,7 @@ import ../geometry/shapes
 import ../geometry/sheet { Point }
 import ../geometry/spline { spans_through }
 import ../knot/jones
+import ./examples { Example }
 import ./reshape { Rope, move_point }
 
 data Drag { diagram: Diagram, index: Int, target: Point, goes_over: Bool }
@@ -196,4 +197,19 @@ test "the model follows nearly every crossing, so that it would notice a swap" {
   counts = List.filled_by(20, seed => wild_drag(seed).expect_followed())
   (total, checked) = (counts.sum(count => count.0), counts.sum(count => count.1))
   expect total > 3000 and checked * 100 > total * 95
+}
+
+// Any points that are dragged off the same corner of the sheet end up in exactly the same place.
+// This takes about a second, so it's the usual limit of 30 that notices a freeze.
+test "a drag doesn't freeze the page when two points share a corner" {
+  var points = Example.carrick_mat.diagram().points
+  (points[2], points[7], points[16]) = (Point(900, 660), Point(900, 660), Point(0, 0))
+  var diagram = Diagram(points)
+  for _ in 0..4 {
+    for target in [Point(0, 0), points[1]] {
+      diagram = move_point(diagram, 1, target, Rope {}).diagram
+    }
+  }
+
+  expect diagram.points == points
 }
