@@ -213,3 +213,22 @@ test "a drag doesn't freeze the page when two points share a corner" {
 
   expect diagram.points == points
 }
+
+// A crossing that's mistaken for its neighbor makes a step look like a cut, and so it's halved.
+test "one step finds each crossing again whose strands stood still, however crowded it is" (
+  seed: u32,
+) {
+  var points = shapes.scattered(u64(seed), 14)
+  (points[6], points[10]) = (points[7], points[7])
+  before = Diagram(points)
+  points[1] = Point(points[1].x, points[1].y + 3)
+  (from, to) = (spans_through(before.points), spans_through(points))
+  step = Tracker(before, Pull { parameter: 1.0, span_count: 14, goes_over: true }).step_to(to)
+  for crossing in before.crossings.all {
+    spans = [crossing.over(), crossing.under()].map(place => place.parameter.to_int_clamped(0, 13))
+    if spans.any(index => from[index] != to[index]) { continue }
+    found = step.crossings.all.first_where(it => it.number == crossing.number)
+    expect found?.over().parameter == crossing.over().parameter
+    expect found?.under().parameter == crossing.under().parameter
+  }
+}
