@@ -2,7 +2,6 @@
 import ../geometry/sheet { Point }
 import ../geometry/curve { Curve, Place }
 import ../geometry/spline { Span, spans_through }
-import ../knot/crossings { Crossings }
 import ./diagram { Diagram, fewest_points, most_points }
 import ./matching { Pull }
 import ./tracking { Events, Tracker }
@@ -102,14 +101,7 @@ pub fn reversed(diagram: Diagram) -> Diagram {
 }
 
 fn retraced(diagram: Diagram, take points: List<Point>, new_distance: fn(F64) -> F64) -> Diagram {
-  var expected = Crossings()
-  for crossing in diagram.crossings.all {
-    var moved = crossing
-    moved.meeting.first.along = new_distance(crossing.meeting.first.along)
-    moved.meeting.second.along = new_distance(crossing.meeting.second.along)
-    expected.add(moved)
-  }
-
+  expected = diagram.crossings.remeasured(place => new_distance(place.along))
   curve = Curve(spans_through(points))
   pull = Pull { parameter: 0.0, span_count: points.size, goes_over: true }
   Diagram.from_parts(points, curve, matching.carry_over(expected, curve, pull))

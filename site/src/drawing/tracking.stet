@@ -59,7 +59,7 @@ pub fn Tracker.bend(edit self, from: [Span], to: [Span], halvings: Int = 0) {
 pub fn Tracker.recut(edit self, spans: [Span]) {
   claim identical(@curve, Curve(spans))
 
-  @accept(@step_to(spans))
+  @accept(@matched(@crossings, Curve(spans)))
 }
 
 type Step { curve: Curve, crossings: Crossings, moves: List<Move>? }
@@ -67,9 +67,15 @@ type Step { curve: Curve, crossings: Crossings, moves: List<Move>? }
 
 fn Step.is_simple(self) -> Bool { @moves is some(made) and made.size <= 1 }
 
+// When a span grows, every later crossing is farther along the rope, though it hasn't moved. So
+// each is looked for at the same place in its own spans.
 fn Tracker.step_to(self, spans: [Span]) -> Step {
   curve = Curve(spans)
-  crossings = matching.carry_over(@crossings, curve, @pull)
+  @matched(@crossings.remeasured(place => curve.at_parameter(place.parameter).along), curve)
+}
+
+fn Tracker.matched(self, expected: Crossings, take curve: Curve) -> Step {
+  crossings = matching.carry_over(expected, curve, @pull)
   Step { moves: moves.between(Code(@crossings), Code(crossings)), curve, crossings }
 }
 

@@ -45,6 +45,19 @@ pub fn Crossings.add(edit self, crossing: Crossing) {
   @all.push(crossing)
 }
 
+// The same crossings, with their distances along the rope measured in another way.
+pub fn Crossings.remeasured(self, new_distance: fn(Place) -> F64) -> Crossings {
+  var all = Crossings()
+  for crossing in @all {
+    var moved = crossing
+    moved.meeting.first.along = new_distance(crossing.meeting.first)
+    moved.meeting.second.along = new_distance(crossing.meeting.second)
+    all.add(moved)
+  }
+
+  all
+}
+
 // Puts the other strand on top at one crossing.
 pub fn Crossings.flip(edit self, number: Int) {
   claim @all.size == old @all.size
