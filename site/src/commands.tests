@@ -68,6 +68,17 @@ test "a held key is one step for Undo, and an edit that changes nothing is none"
   expect point(tab, 4) == "130,397" and tab.is_disabled("Redo")
 }
 
+test "a key that was already down when a point got the focus makes an edit like any other" {
+  tab = open_tab("/")
+  tab.key_down("up")
+  tab.focus("Point 5")
+  for _ in 0..22 { tab.key_repeat("up") }
+  tab.key_up("up")
+  expect code(tab) == "U2+ O2+" and headline(tab) == "No longer three-colorable."
+  tab.click("Undo")
+  expect code(tab) == trefoil and tab.is_disabled("Undo")
+}
+
 test "Escape or Undo in the middle of a drag takes all of it back" {
   tab = open_tab("/")
   pull(tab, [(618, 190), (700, 150), (750, 120)])
