@@ -79,6 +79,25 @@ test "a key that was already down when a point got the focus makes an edit like 
   expect code(tab) == trefoil and tab.is_disabled("Undo")
 }
 
+test "whatever happens while a key is held, its later repeats are a step of their own" {
+  tab = open_tab("/")
+  tab.click("Flip 1")
+  tab.focus("Point 4")
+  tab.key_down("left")
+  match each("Trefoil", "Flip 2", "Undo", "drag") {
+    "drag" => drag(tab, [(730, 397), (780, 400)])
+    button => tab.click(button)
+  }
+
+  before = tab.address()
+  tab.focus("Point 5")
+  for _ in 0..2 { tab.key_repeat("left") }
+  tab.key_up("left")
+  expect point(tab, 5) == "430,250" and tab.is_disabled("Redo")
+  tab.click("Undo")
+  expect tab.address() == before
+}
+
 test "Escape or Undo in the middle of a drag takes all of it back" {
   tab = open_tab("/")
   pull(tab, [(618, 190), (700, 150), (750, 120)])
