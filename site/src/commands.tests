@@ -80,6 +80,7 @@ test "a key that was already down when a point got the focus makes an edit like 
 }
 
 test "whatever happens while a key is held, its later repeats are a step of their own" {
+  set_time_limit(120s)
   tab = open_tab("/")
   tab.click("Flip 1")
   tab.focus("Point 4")

@@ -20,6 +20,9 @@ pub var rope = Rope {}
 pub var selected: Int? = none
 var drag: Drag? = none
 
+// Where the arrow keys left the drawing, if they've made a step for Undo that a repeat can add to.
+var nudged: Diagram? = none
+
 // The crossing that's being pointed at, in the picture, the code or the list.
 pub var highlighted: Int? = none
 
@@ -84,7 +87,11 @@ pub fn nudge(step: Vector, is_repeat: Bool) {
   index = @selected else return
   target = Point.nearest(@diagram.points[index].spot().plus(step))
   outcome = reshape.move_point(@diagram, index, target, @rope)
-  if is_repeat { @draft = @draft.continued(outcome) } else { apply(outcome) }
+
+  // The key may have gone down before this point was chosen, or before some other edit.
+  is_same_edit = is_repeat and @nudged == @diagram
+  @nudged = if is_same_edit or outcome.diagram != @diagram { outcome.diagram } else { none }
+  if is_same_edit { @draft = @draft.continued(outcome) } else { apply(outcome) }
 }
 
 // Begins a drag. Taking hold of the rope between two points adds one there.
