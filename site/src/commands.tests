@@ -1,4 +1,4 @@
-import test_tabs { BrowserTab, css, open_tab }
+import test_tabs { BrowserTab, css, open_tab, wait }
 import ./screen { code, drag, figures, headline, move_to, plain_hint, point, pull }
 
 with test_tabs
@@ -39,6 +39,15 @@ test "the keyboard moves, adds and removes points, and chooses the start" {
   expect tab.count(css(".handle")) == 9 and point(tab, 5) == "450,250"
   tab.press_in("Point 4", "h")
   expect code(tab) == "O3+ U1+ O2+ U3+ O1+ U2+" and point(tab, 1) == "160,398"
+}
+
+test "the point that the next key would act on stands out, whichever command came before" {
+  set_time_limit(120s)
+  tab = open_tab("/")
+  tab.press_in("Point 4", each("m", "r", "h", "delete", "ctrl+z", "escape"))
+  wait(1s)
+  expect tab.is_focused("Point 4")
+  expect tab.bounding_box("Point 4").width > tab.bounding_box("Point 2").width + 3.0
 }
 
 test "a cut that's made with the arrow keys is reported" {
