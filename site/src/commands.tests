@@ -44,10 +44,12 @@ test "the keyboard moves, adds and removes points, and chooses the start" {
 test "the point that the next key would act on stands out, whichever command came before" {
   set_time_limit(120s)
   tab = open_tab("/")
-  tab.press_in("Point 4", each("m", "r", "h", "delete", "ctrl+z", "escape"))
-  wait(1s)
-  expect tab.is_focused("Point 4")
-  expect tab.bounding_box("Point 4").width > tab.bounding_box("Point 2").width + 3.0
+  for key in ["m", "r", "h", "delete", "ctrl+z", "escape"] {
+    tab.press_in("Point 4", key)
+    wait(1s)
+    expect tab.is_focused("Point 4")
+    expect tab.bounding_box("Point 4").width > tab.bounding_box("Point 2").width + 3.0
+  }
 }
 
 test "a cut that's made with the arrow keys is reported" {

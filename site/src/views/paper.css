@@ -26,7 +26,7 @@ text { text-anchor: middle; dominant-baseline: central; font-size: 18px; font-we
 .handle.covering { fill-opacity: 0; stroke-opacity: 0.4 }
 .handle.start { fill: var(--ink) }
 .handle:hover { r: 10px }
-.handle.selected { r: 10px; stroke-width: 4 }
+.handle.selected, .handle:focus-visible { r: 10px; stroke-width: 4 }
 
 .handle, .rope { cursor: grab }
 .dragging, .dragging * { cursor: grabbing }
@@ -37,7 +37,7 @@ text { text-anchor: middle; dominant-baseline: central; font-size: 18px; font-we
 
 @media (width < 36rem) {
   .handle { r: 12px; stroke-width: 3 }
-  .handle:hover, .handle.selected { r: 16px }
+  .handle:hover, .handle.selected, .handle:focus-visible { r: 16px }
   polyline { stroke-width: 9; stroke-linecap: butt }
   text { font-size: 28px }
 }
