@@ -46,7 +46,11 @@ pub fn Diagram.from_parts(
   Diagram { points, curve, crossings }
 }
 
-pub fn Diagram.meetings(self) -> List<Meeting> { @crossings.all.map(crossing => crossing.meeting) }
+pub fn Diagram.meetings(self) -> List<Meeting> {
+  claim is_permutation(result, meetings.find(@curve))
+
+  @crossings.all.map(crossing => crossing.meeting)
+}
 
 pub fn Diagram.in_travel_order(self) -> List<Crossing> {
   claim is_permutation(result.map(crossing => crossing.meeting), @crossings.meetings())

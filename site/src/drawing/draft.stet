@@ -50,6 +50,7 @@ pub fn Draft.edited(self, take outcome: Outcome) -> Draft {
 
 // The draft after more of the same edit, such as the next motion of a drag.
 pub fn Draft.continued(self, take outcome: Outcome) -> Draft {
+  claim identical(result.diagram, outcome.diagram)
   claim result.earlier_answer == @earlier_answer
   claim result.events.has_cut == (outcome.events.has_cut or @events.has_cut)
 

@@ -26,5 +26,8 @@ pub fn Reading.new(diagram: Diagram) -> Reading {
 
 // This is none while the drawing has no code.
 pub fn Reading.is_colorable(self) -> Bool? {
+  claim (result is none) == (@code is none)
+  claim if @code is some(code) { result == some(coloring.can_be_colored(code)) }
+
   if @code is none { none } else { @coloring is not none }
 }
