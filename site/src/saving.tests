@@ -1,5 +1,5 @@
 import test_tabs { open_blank_tab, open_tab }
-import ./screen { code, headline, plain_hint }
+import ./screen { choose_earlier, code, count_earlier, drag, headline, link_a, plain_hint, point }
 
 with test_tabs
 
@@ -54,4 +54,47 @@ test "the page works if its storage is damaged or full" {
   tab.click("Flip 2")
   tab.reload()
   expect code(tab) == flipped
+}
+
+test "a drawing that an example replaced can be opened after a reload" {
+  tab = open_tab("/")
+  for button in ["Flip 2", "Cinquefoil", "Figure-eight"] { tab.click(button) }
+  tab.reload()
+  expect count_earlier(tab) == 1
+  choose_earlier(tab, 1)
+  expect code(tab) == flipped and headline(tab) == plain_hint
+  tab.click("Unknot")
+  expect count_earlier(tab) == 1
+}
+
+test "editing a link keeps the drawing that it replaces, and looking at one doesn't" {
+  own = open_tab("/")
+  own.click("Flip 2")
+  linked = open_tab("/#{link_a}")
+  expect count_earlier(linked) == 0
+  for button in ["Flip 1", "Flip 6"] { linked.click(button) }
+  edited = linked.address()
+  for closing in [own, linked] { closing.close() }
+
+  tab = open_tab("/")
+  expect tab.address() == edited and count_earlier(tab) == 1
+  choose_earlier(tab, 1)
+  expect code(tab) == flipped
+}
+
+test "the last ten drawings are kept, newest first" {
+  set_time_limit(120s)
+  tab = open_tab("/")
+  for round in 1..=11 {
+    tab.click("Trefoil")
+    drag(tab, [(170, 397), (170 - 10 * round, 397)])
+  }
+
+  tab.click("Unknot")
+  tab.reload()
+  expect count_earlier(tab) == 10
+  choose_earlier(tab, 10)
+  expect point(tab, 4) == "150,397"
+  choose_earlier(tab, 1)
+  expect point(tab, 4) == "60,397"
 }

@@ -35,3 +35,19 @@ pub fn drag(tab: BrowserTab, stops: [(Int, Int)]) {
   pull(tab, stops)
   tab.pointer_up()
 }
+
+pub fn count_earlier(tab: BrowserTab) -> Int {
+  tab.click("Earlier drawings")
+  count = tab.count(css(".earlier li"))
+  tab.click("Close")
+  count
+}
+
+// The newest is number 1.
+pub fn choose_earlier(tab: BrowserTab, number: Int) {
+  tab.click("Earlier drawings")
+  tab.click(css(".earlier li:nth-child({number}) button"))
+}
+
+// This has a code, though crossing 3 is hemmed in by others.
+pub const link_a = "76~269.36_207.80_174.340_463.544_791.154_214.576_525.243_195.497~-1_2_3_-4_5_-6"
