@@ -1,4 +1,5 @@
-import test_tabs { open_blank_tab, open_tab }
+import random
+import test_tabs { BrowserTab, open_blank_tab, open_tab }
 import ./screen { choose_earlier, code, count_earlier, drag, headline, link_a, plain_hint, point }
 
 with test_tabs
@@ -97,4 +98,65 @@ test "the last ten drawings are kept, newest first" {
   expect point(tab, 4) == "150,397"
   choose_earlier(tab, 1)
   expect point(tab, 4) == "60,397"
+}
+
+// What the browser should hold, with each drawing as its address.
+data Model { examples: List<Text>, saved: Text, earlier: List<Text> = [] }
+
+type Change = edit_of_it | other_drawing
+
+// Notes that a tab has gone from `before` to what it now shows.
+fn Model.follow(edit self, tab: BrowserTab, before: Str, change: Change) {
+  if tab.address() == before or tab.address() == @saved { return }
+  replaced = replace(edit @saved, tab.address())
+  if @examples.has(replaced) or (change is :edit_of_it and before == replaced) { return }
+  @earlier.retain(other => other != replaced)
+  @earlier.insert(0, replaced)
+  @earlier.truncate(10)
+}
+
+fn take_random_step(tab: BrowserTab, edit model: Model, seed: u64) {
+  var generator = random.new(seed), change = Change.other_drawing
+  before = tab.address()
+  match generator.below(9) {
+    0 => tab.click(["Trefoil", "Cinquefoil"][generator.below(2)])
+    1 => {
+      tab.click("Draw")
+      drag(tab, [(250, 430), (650, 230), (650, 430), (100 + generator.below(200), 230)])
+    }
+    2 if not model.earlier.is_empty() => {
+      index = generator.below(model.earlier.size)
+      choose_earlier(tab, index + 1)
+      expect tab.address() == model.earlier[index]
+    }
+    3 => return tab.visit([bow_tie, "/#{link_a}"][generator.below(2)])
+    4 => return tab.reload()
+    else => {
+      tab.press_in("Point 2", ["m", "r", "left", "up"][generator.below(4)])
+      change = :edit_of_it
+    }
+  }
+
+  model.follow(tab, before, change)
+  if tab.address() == before { return }
+  for button in ["Undo", "Redo"][..[0, 0, 1, 2][generator.below(4)]] {
+    shown = tab.address()
+    tab.click(button)
+    model.follow(tab, shown, change)
+  }
+}
+
+test "whatever two tabs do by turns, the drawings that are kept are those that were replaced" {
+  set_time_limit(300s)
+  tabs = [open_tab("/"), open_tab("/")]
+  tabs[0].click("Cinquefoil")
+  var model = Model { examples: tabs.map(tab => tab.address()), saved: tabs[0].address() }
+  for seed in 0..70 {
+    tab = tabs[seed / 5 % 2]
+    take_random_step(tab, edit model, u64(seed))
+    expect tab.stored(:local, "drawing") == model.saved.cut('#').1
+    expect (tab.stored(:local, "earlier") else "").lines().map(text => "/#{text}") == model.earlier
+  }
+
+  expect count_earlier(open_tab("/")) == 10
 }
