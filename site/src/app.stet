@@ -2,13 +2,18 @@ import widgets/toasts
 import widgets/tooltips
 import ./commands
 import ./editor
+import ./saving
 import ./views/share_menu { ShareMenu }
 import ./views/toolbar { Toolbar }
 import ./views/readout { Readout }
+import ./views/earlier_drawings { EarlierButton }
 import ./views/gallery { Gallery }
 import ./views/help { HelpButton }
 import ./views/notice { Notice }
 import ./views/paper { Paper }
+
+// Nothing can go round the one function that keeps a drawing before it's overwritten.
+claim never uses Storage.set except [saving.store]
 
 view Page() {
   <div class="app" class.holding={editor.is_dragging} on.keydown={commands.press(event)}>
@@ -16,6 +21,7 @@ view Page() {
       <img src="/icon.svg" alt="" width="36" height="36"/>
       <h1>"Knot Diagram Sketcher"</h1>
       <HelpButton/>
+      <EarlierButton/>
       <ShareMenu/>
     </header>
     <main>

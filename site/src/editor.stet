@@ -19,6 +19,7 @@ pub var history = History<Draft>.new(max_steps: 200)
 pub var rope = Rope {}
 pub var selected: Int? = none
 var drag: Drag? = none
+var drawings_opened = 0
 
 // Where the arrow keys left the drawing, if they've made a step for Undo that a repeat can add to.
 var nudged: Diagram? = none
@@ -41,8 +42,14 @@ fn apply(take outcome: Outcome) {
 // Another drawing isn't an edit of this one, so it brings no warning. Undo still goes back.
 pub fn open(take other: Diagram) {
   end_drag()
-  if other != @diagram { @history.record(@draft) }
-  @draft = Draft(other)
+  var drawing = @draft.drawing
+  if other != @diagram {
+    @history.record(@draft)
+    @drawings_opened += 1
+    drawing = @drawings_opened
+  }
+
+  @draft = Draft(other, drawing: drawing)
   @selected = none
 }
 

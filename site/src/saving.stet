@@ -1,17 +1,25 @@
 // The drawing is kept in the address, so each tab has its own, and the address is a link to share.
-// The browser also keeps the one that was changed last, for a visit to the bare address.
+// The browser also keeps the one that was changed last, for a visit to the bare address, and
+// those that it replaced.
 import router
 import widgets/toasts
 import ./drawing/diagram { Diagram }
+import ./drawing/earlier { Earlier, to_keep }
 import ./drawing/examples { Example }
 import ./drawing/link
 import ./editor
 
 const storage_key = "drawing"
+pub const earlier_key = "earlier"
+
+// Which drawing the address holds, and its link.
+var in_address: (Int, Text)? = none
 
 pub fn last_drawing() -> Diagram {
   link.parse(Storage.get(:local, storage_key) else "") else Example.trefoil.diagram()
 }
+
+pub fn earlier() -> Earlier { Earlier(Storage.get(:local, earlier_key) else "") }
 
 // A link is opened on top of the last drawing, so that Undo leads back to that.
 task read_address {
@@ -34,11 +42,37 @@ task save {
   run while not editor.is_dragging
   restart on editor.diagram
 
-  // Just looking at someone's link doesn't replace the saved drawing, however it's spelled.
   text = link.write(editor.diagram)
+  edited = match @in_address {
+    some((drawing, before)) if drawing == editor.draft.drawing => some(before)
+    else => none
+  }
+
+  @in_address = (editor.draft.drawing, text)
+
+  // Just looking at someone's link doesn't replace the saved drawing, however it's spelled.
   if link.parse(router.fragment()).map(link.write) == text { return }
   router.replace("#{text}")
+  store(text, edited)
+}
 
-  // If storage is full, the address still has the drawing.
+// If storage is full, the saved drawing stays, and the address still has the new one.
+pub fn store(text: Str, edited: Text?) {
+  // A drawing that has to be kept is never overwritten until it has been.
+  claim before Storage.set(_, key, _) {
+    if key == storage_key { to_keep returned none or keep returned true }
+  }
+
+  replaced = to_keep(Storage.get(:local, storage_key) else "", text, edited)
+  if replaced is some(saved) and not keep(saved) { return }
   _ = Storage.set(:local, storage_key, text)
+}
+
+// Returns false if storage is full.
+fn keep(replaced: Str) -> Bool {
+  claim if result { Storage.set(_, "earlier", _) returned true }
+
+  var kept = earlier()
+  kept.keep(replaced)
+  Storage.set(:local, earlier_key, kept.text())
 }

@@ -1,5 +1,5 @@
 import random
-import test_tabs { BrowserTab, open_blank_tab, open_tab }
+import test_tabs { BrowserTab, css, open_blank_tab, open_tab }
 import ./screen { choose_earlier, code, count_earlier, drag, headline, link_a, plain_hint, point }
 
 with test_tabs
@@ -100,6 +100,62 @@ test "the last ten drawings are kept, newest first" {
   expect point(tab, 4) == "60,397"
 }
 
+test "a drawing with no code is kept, with its start, numbers and upper strands" {
+  tab = open_tab("/")
+  tab.click("Flip 1")
+  tab.press_in("Point 4", "h")
+  drag(tab, [(450, 250), (450, 562)])
+  expect headline(tab) == "Triple crossing."
+  before = (tab.address(), ink(tab))
+  tab.click("Unknot")
+  tab.reload()
+  tab.click("Draw")
+  choose_earlier(tab, 1)
+  expect (tab.address(), ink(tab)) == before and headline(tab) == "Triple crossing."
+  tab.click("Undo")
+  expect code(tab) is not none and tab.count(css(".crossing")) == 0
+}
+
+fn ink(tab: BrowserTab) -> List<Text?> {
+  List.filled_by(tab.count(css("#sheet polyline")), index => {
+    tab.attribute(css("#sheet polyline:nth-of-type({index + 1})"), "points")
+  })
+}
+
+test "the list says when it's empty, and shows a picture of what another tab replaces" {
+  (tab, other) = (open_tab("/"), open_tab("/"))
+  tab.click("Earlier drawings")
+  expect tab.has_text(css(".earlier"), "There are none yet.")
+  for button in ["Flip 2", "Unknot"] { other.click(button) }
+  expect tab.texts(css(".earlier li")) == ["Drawing 1, 3 crossings"]
+  expect tab.count(css(".earlier polyline")) == 3
+  expect not tab.has_text(css(".earlier"), "There are none yet.")
+}
+
+test "a damaged list is passed over, and drawings are still kept" {
+  tab = open_blank_tab()
+  tab.store(:local, "earlier", "nonsense\n\{\n34~250.430")
+  tab.visit("/")
+  expect count_earlier(tab) == 0
+  for button in ["Flip 2", "Unknot"] { tab.click(button) }
+  expect count_earlier(tab) == 1
+  choose_earlier(tab, 1)
+  expect code(tab) == flipped
+}
+
+test "while storage is full the saved drawing stays, and it's kept once there's room" {
+  tab = open_tab("/")
+  tab.click("Flip 2")
+  tab.set_storage_full(true)
+  tab.click("Cinquefoil")
+  expect count_earlier(tab) == 0 and tab.count(css(".crossing")) == 5
+  expect code(open_tab("/")) == flipped
+  tab.set_storage_full(false)
+  tab.click("Flip 1")
+  choose_earlier(tab, 1)
+  expect code(tab) == flipped
+}
+
 // What the browser should hold, with each drawing as its address.
 data Model { examples: List<Text>, saved: Text, earlier: List<Text> = [] }
 
@@ -129,7 +185,7 @@ fn take_random_step(tab: BrowserTab, edit model: Model, seed: u64) {
       choose_earlier(tab, index + 1)
       expect tab.address() == model.earlier[index]
     }
-    3 => return tab.visit([bow_tie, "/#{link_a}"][generator.below(2)])
+    3 => return tab.visit(["/#34~{bow_tie[2..]}", "/#{link_a}"][generator.below(2)])
     4 => return tab.reload()
     else => {
       tab.press_in("Point 2", ["m", "r", "left", "up"][generator.below(4)])

@@ -6,9 +6,11 @@ import ./tracking { Events }
 
 // `earlier_answer` is whether the drawing was three-colorable when it last had a code, before the
 // latest edit began. `events` are those of the latest edit, and any cut since that last code.
+// `drawing` is a number that all the drafts of one drawing share, from its opening on.
 pub type Draft {
   pub readonly diagram: Diagram,
   pub readonly reading: Reading,
+  pub readonly drawing: Int,
   pub readonly earlier_answer: Bool? = none,
   pub readonly events: Events = Events {},
   pub readonly is_blocked: Bool = false,
@@ -16,10 +18,10 @@ pub type Draft {
   // The code that's shown is never that of an older drawing.
   claim identical(@reading, Reading(@diagram))
 
-pub fn Draft.new(take diagram: Diagram) -> Draft {
+pub fn Draft.new(take diagram: Diagram, drawing: Int = 0) -> Draft {
   claim not result.has_changed_answer()
 
-  Draft { reading: Reading(diagram), diagram }
+  Draft { reading: Reading(diagram), diagram, drawing }
 }
 
 // The draft after a new edit.
@@ -42,6 +44,7 @@ pub fn Draft.edited(self, take outcome: Outcome) -> Draft {
   Draft {
     reading: Reading(outcome.diagram),
     diagram: outcome.diagram,
+    drawing: @drawing,
     earlier_answer: @reading.is_colorable() else @earlier_answer,
     events: outcome.events,
     is_blocked: outcome.is_blocked,

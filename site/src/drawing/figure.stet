@@ -16,7 +16,7 @@ pub data Figure { arcs: List<Arc>, labels: List<Label>, start: Vector, arrow: Li
 
 pub fn Figure.new(diagram: Diagram, coloring: Coloring?) -> Figure {
   Figure {
-    arcs: arcs(diagram, coloring),
+    arcs: arcs_of(diagram, coloring),
     labels: labels.place(diagram),
     start: diagram.curve.at(0.0).spot,
     arrow: arrow(diagram),
@@ -26,7 +26,7 @@ pub fn Figure.new(diagram: Diagram, coloring: Coloring?) -> Figure {
 // The break in the rope at an underpass, and the color that follows it.
 data Break { from: F64, to: F64, color: Color? }
 
-fn arcs(diagram: Diagram, coloring: Coloring?) -> List<Arc> {
+pub fn arcs_of(diagram: Diagram, coloring: Coloring?) -> List<Arc> {
   curve = diagram.curve
   all = breaks(diagram, coloring)
   if all.is_empty() {

@@ -1,11 +1,27 @@
 import ../geometry/shapes
 import ../knot/gauss { Code }
+import ./reshape { Rope }
 
 const bow_tie = "250.430_650.230_650.430_250.230"
 
 test "a link gives back the same drawing" (points: [Point; 7], flips: List<Int>) {
   diagram = Diagram(points.map(point => point)).flipped(flips)
   expect parse(write(diagram)) == diagram
+}
+
+test "a link gives back an edited drawing, even with three strands through one point" (
+  seed: u64,
+  start: u8,
+) {
+  points = shapes.scattered(seed, 9)
+  var diagram = Diagram(points)
+  for index in [4, 7] {
+    diagram = reshape.move_point(diagram, index, points[1], Rope {}).diagram
+  }
+
+  diagram = reshape.starting_at(diagram, Int(start) % 9)
+  opened = parse(write(diagram)) else panic("it's a good link")
+  expect opened.points == diagram.points and opened.in_travel_order() == diagram.in_travel_order()
 }
 
 fn expect_only_whole(diagram: Diagram) {

@@ -13,10 +13,10 @@ button {
 }
 
 button:hover { background: var(--paper); color: var(--ink) }
-svg { width: 4.1rem; height: auto; fill: none; stroke: var(--ink); stroke-width: 20; stroke-linejoin: round }
+button :global(svg) { width: 4.1rem; stroke-width: 20 }
 
 @media (width < 62rem) {
   .gallery { grid-auto-flow: column; overflow-x: auto }
-  svg { width: 3.4rem }
+  button :global(svg) { width: 3.4rem }
   button { padding-inline: 0.45rem }
 }

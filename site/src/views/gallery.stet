@@ -1,21 +1,15 @@
 import widgets/toasts
 import ../drawing/examples { Example }
-import ../drawing/figure { Figure, svg_points }
 import ../drawing/reshape { Rope }
 import ../editor
 import ../pen
-import ../geometry/sheet
-import ../geometry/vector { Vector }
+import ./thumbnail { Thumbnail }
 
 pub view Gallery() {
   <div class="gallery" role="group" aria-label="Examples">
     for example in Example.all {
       <button class="plain" on.click={open(example)}>
-        <svg viewBox="0 0 {sheet.width} {sheet.height}" aria-hidden="true">
-          for index, arc in Figure(example.diagram(), none).arcs key index {
-            <polyline points={svg_points(shortened(arc.spots))}/>
-          }
-        </svg>
+        <Thumbnail diagram={example.diagram()}/>
         {example.title}
       </button>
     }
@@ -32,9 +26,4 @@ fn open(example: Example) {
       duration: 8s,
     )
   }
-}
-
-// At a thumbnail's size, the breaks have to be wider to be seen.
-fn shortened(spots: [Vector]) -> [Vector] {
-  if spots.first() == spots.last() or spots.size < 12 { spots } else { spots[5..spots.size - 5] }
 }

@@ -1,0 +1,1 @@
+svg { height: auto; fill: none; stroke: var(--ink); stroke-linejoin: round }
