@@ -1,7 +1,7 @@
 import random
 import test_tabs { BrowserTab, css, open_tab, wait }
 import ./drawing/picture { Picture, Spot, Stroke, spots_in }
-import ./screen { code, drag, figures, headline }
+import ./screen { code, drag, figures, headline, plain_hint, point, pull }
 
 with test_tabs
 
@@ -86,4 +86,110 @@ test "through any edits, the readout is that of the picture, and each new answer
   }
 
   expect warnings >= 5 and 45 <= codes < 90
+}
+
+const now = "Now three-colorable."
+const no_longer = "No longer three-colorable."
+const cut = "The rope passed through itself."
+
+// The headline, and whether it comes with "Undo that".
+fn notice(tab: BrowserTab) -> (Text, Bool) { (headline(tab), tab.is_visible("Undo that")) }
+
+fn headlines_after(tab: BrowserTab, buttons: [Str]) -> List<Text> {
+  var seen = List<Text>()
+  for button in buttons {
+    tab.click(button)
+    seen.push(headline(tab))
+  }
+
+  seen
+}
+
+test "Undo and Redo warn when they change the answer, with no button" {
+  tab = open_tab("/")
+  drag(tab, [(730, 397), (150, 200)])
+  expect code(tab) == "O1+ U2+ U4+ O3+ O5- O4+ O6+ U1+ O2+ U6+ U3+ U5-"
+  tab.click("Flip 1")
+  expect notice(tab) == (no_longer, true)
+  tab.click("Undo")
+  expect notice(tab) == (now, false)
+  tab.click("Redo")
+  expect notice(tab) == (no_longer, false)
+
+  // With nothing left to redo, the key does nothing.
+  tab.press("ctrl+shift+z")
+  expect notice(tab) == (no_longer, false)
+  expect headlines_after(tab, ["Undo", "Undo", "Redo"]) == [now, plain_hint, plain_hint]
+}
+
+test "Undo brings back no old warning, and going to another drawing gives none" {
+  tab = open_tab("/")
+  drag(tab, [(450, 250), (450, 30)])
+  expect headline(tab) == no_longer and code(tab) == "U2+ O2+"
+  expect headlines_after(tab, ["Flip 2", "Undo", "Undo"]) == [plain_hint, plain_hint, now]
+  for (button, answer) in [("Figure-eight", "No"), ("Undo", "Yes"), ("Redo", "No")] {
+    tab.click(button)
+    expect figures(tab)[2] == answer and headline(tab) == plain_hint
+  }
+}
+
+test "Undo that goes back past a pause at a tangency" {
+  tab = open_tab("/")
+  drag(tab, [(450, 250), (450, 72)])
+  expect headline(tab) == "Tangency."
+  drag(tab, [(450, 72), (450, 30)])
+  expect notice(tab) == (no_longer, true)
+  tab.click("Undo that")
+  expect point(tab, 5) == "450,250" and notice(tab) == (now, false)
+  expect headlines_after(tab, ["Redo", "Redo"]) == ["Tangency.", no_longer]
+}
+
+test "a cut is reported when the code comes back, just if the drawing came by way of it" {
+  set_time_limit(120s)
+  tab = open_tab("/")
+  tab.click("Figure-eight")
+
+  // The rope has passed through itself at the first of these tangencies, and not yet at the second.
+  pause = each(50, 62)
+  drag(tab, [(450, 195), (450, pause)])
+  expect headlines_after(tab, ["Undo", "Redo"]) == [plain_hint, "Tangency."]
+  drag(tab, [(450, pause), (450, 24)])
+  expect headline(tab) == cut
+
+  // This changes nothing, so it makes no step.
+  tab.press_in("Point 6", "up")
+  expect headlines_after(tab, ["Undo", "Redo", "Undo"]) == ["Tangency.", cut, "Tangency."]
+  drag(tab, [(450, pause), (450, 24)])
+  expect headline(tab) == cut
+  drag(tab, [(450, 24), (450, 50)])
+  expect headline(tab) == "Tangency."
+  expect headlines_after(tab, ["Undo", "Undo", "Undo"]) == [plain_hint, "Tangency.", plain_hint]
+}
+
+test "taking back a drag that had changed the answer is warned of" {
+  tab = open_tab("/")
+  pull(tab, [(450, 250), (450, 30)])
+  expect headline(tab) == no_longer
+  tab.press(each("escape", "ctrl+z"))
+  expect notice(tab) == (now, false)
+}
+
+test "an answer that showed in the middle of a drag is the last one that was shown" {
+  tab = open_tab("/")
+  drag(tab, [(450, 250), (450, 30), (450, 72)])
+  expect headline(tab) == "Tangency."
+  if each(true, false) { drag(tab, [(450, 72), (450, 250)]) } else { tab.click("Undo") }
+  expect headline(tab) == now
+}
+
+test "Undo that never goes back to another drawing" {
+  sender = open_tab("/", browser: "colleague")
+  drag(sender, [(450, 250), (450, 72)])
+  tab = open_tab(sender.address())
+  drag(tab, [(450, 72), (450, 250)])
+  expect headlines_after(tab, ["Undo"]) == ["Tangency."]
+  drag(tab, [(450, 72), (450, 30)])
+  expect headline(tab) == no_longer
+  tab.click("Undo that")
+  expect tab.address() == sender.address()
 }
