@@ -193,3 +193,85 @@ test "Undo that never goes back to another drawing" {
   tab.click("Undo that")
   expect tab.address() == sender.address()
 }
+
+// `drawing` counts the openings up to this step.
+data Step { address: Text, answer: Text?, drawing: Int }
+
+fn step_on(tab: BrowserTab, drawing: Int) -> Step {
+  Step { address: tab.address(), answer: figures(tab).last(), drawing }
+}
+
+// The steps that Undo and Redo go through, and the index of the one that's open.
+data Model { steps: List<Step>, at: Int = 0 }
+
+fn Model.add(edit self, step: Step) {
+  if step.address == @steps[@at].address { return }
+  @steps = @steps[..=@at] + [step]
+  @at += 1
+}
+
+// Returns whether that was Undo or Redo.
+fn take_random_step(tab: BrowserTab, edit model: Model, seed: u64) -> Bool {
+  var generator = random.new(seed), drawing = model.steps[model.at].drawing
+  match generator.below(12) {
+    0..=2 if tab.is_visible("Undo that") => {
+      tab.click("Undo that")
+      model.at = model.steps[..model.at].find_last_where(step => step.answer is not none)
+        else panic("an example has a code")
+      return true
+    }
+    0..=3 if model.at > 0 => {
+      tab.click("Undo")
+      model.at -= 1
+      return true
+    }
+    4..=6 if model.at + 1 < model.steps.size => {
+      tab.click("Redo")
+      model.at += 1
+      return true
+    }
+    7 => {
+      tab.click(["Trefoil", "Trefoil", "Figure-eight"][generator.below(3)])
+      drawing += 1
+    }
+    8 if tab.count(css(".crossing")) > 0 => tab.press_in(css(".crossing:nth-of-type(1)"), "enter")
+    else => {
+      // On the trefoil, these stops give each answer, a tangency and a triple crossing.
+      from = spot_of(tab, "[aria-label='Point 5']", "cx", "cy")
+      stops = [250, 30, 72, 562, 625].filter(y => F64(y) != from.y)
+      drag(tab, [(Int(from.x), Int(from.y)), (450, stops[generator.below(stops.size)])])
+    }
+  }
+
+  model.add(step_on(tab, drawing))
+  false
+}
+
+test "through any edits, Undos and Redos, there's a warning just when the answer is a new one" {
+  set_time_limit(300s)
+  tab = open_tab("/")
+  var model = Model { steps: [step_on(tab, 0)] }, last_answer: Text? = "Yes", undo_warnings = 0
+  for seed in 0..120 {
+    before = copy model.steps[model.at]
+    is_return = take_random_step(tab, edit model, u64(seed))
+    step = model.steps[model.at]
+    expect step_on(tab, step.drawing) == step
+    if step.drawing != before.drawing { last_answer = none }
+
+    (line, has_button) = notice(tab)
+    if step.answer is some(answer) and last_answer is some(last) and answer != last {
+      expect line == (if answer == "Yes" { now } else { no_longer }) and has_button != is_return
+      if is_return { undo_warnings += 1 }
+    } else if step.answer is none {
+      expect ["Tangency.", "Triple crossing.", "Pinched loop.", "Unclear start."].has(line)
+    } else if is_return {
+      expect line == plain_hint or (line == cut and before.answer is none)
+    } else {
+      expect not line.contains("colorable") and not has_button
+    }
+
+    last_answer = step.answer else last_answer
+  }
+
+  expect undo_warnings >= 8
+}
