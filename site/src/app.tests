@@ -31,7 +31,7 @@ test "an edit is warned of just when it changes the answer" {
   tab.click("Crossing 3")
   expect headline(tab) == "Now three-colorable."
   tab.click("Undo that")
-  expect figures(tab) == ["3", "−1", "No"] and headline(tab) == plain_hint
+  expect figures(tab) == ["3", "−1", "No"] and headline(tab) == "No longer three-colorable."
 }
 
 test "opening an example is no edit, so it brings no warning" {

@@ -135,18 +135,37 @@ pub fn end_drag() {
 
 pub fn cancel_drag() {
   held = @drag.take() else return
-  @draft = held.before
+  @draft = @draft.canceled(held.before)
   @selected = none
 }
 
 pub fn undo() {
   end_drag()
-  @history.undo(edit @draft)
+  var step = @draft
+  if @history.undo(edit step) { @draft = @draft.revisiting(step, :back) }
   @selected = none
 }
 
 pub fn redo() {
   end_drag()
-  @history.redo(edit @draft)
+  var step = @draft
+  if @history.redo(edit step) { @draft = @draft.revisiting(step, :forward) }
+  @selected = none
+}
+
+// Goes back to the last step that had a code. If this drawing has none, it stops at its first.
+pub fn undo_to_code() {
+  end_drag()
+  var step = @draft
+  while @history.undo(edit step) {
+    if step.drawing != @draft.drawing {
+      @history.redo(edit step)
+      break
+    }
+
+    if step.reading.code is not none { break }
+  }
+
+  @draft = @draft.revisiting(step, :back)
   @selected = none
 }

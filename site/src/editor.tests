@@ -178,8 +178,12 @@ test "an answer that showed in the middle of a drag is the last one that was sho
   tab = open_tab("/")
   drag(tab, [(450, 250), (450, 30), (450, 72)])
   expect headline(tab) == "Tangency."
-  if each(true, false) { drag(tab, [(450, 72), (450, 250)]) } else { tab.click("Undo") }
-  expect headline(tab) == now
+  if each(true, false) {
+    drag(tab, [(450, 72), (450, 30)])
+    expect figures(tab)[2] == "No" and headline(tab) == cut
+  } else {
+    expect headlines_after(tab, ["Undo"]) == [now]
+  }
 }
 
 test "Undo that never goes back to another drawing" {
@@ -213,28 +217,29 @@ fn Model.add(edit self, step: Step) {
 // Returns whether that was Undo or Redo.
 fn take_random_step(tab: BrowserTab, edit model: Model, seed: u64) -> Bool {
   var generator = random.new(seed), drawing = model.steps[model.at].drawing
-  match generator.below(12) {
+  match generator.below(15) {
     0..=2 if tab.is_visible("Undo that") => {
       tab.click("Undo that")
       model.at = model.steps[..model.at].find_last_where(step => step.answer is not none)
         else panic("an example has a code")
       return true
     }
-    0..=3 if model.at > 0 => {
+    0..=4 if model.at > 0 => {
       tab.click("Undo")
       model.at -= 1
       return true
     }
-    4..=6 if model.at + 1 < model.steps.size => {
+    0..=7 if model.at + 1 < model.steps.size => {
       tab.click("Redo")
       model.at += 1
       return true
     }
-    7 => {
-      tab.click(["Trefoil", "Trefoil", "Figure-eight"][generator.below(3)])
+    8 | 9 => {
+      tab.click(if generator.below(4) == 0 { "Figure-eight" } else { "Trefoil" })
       drawing += 1
     }
-    8 if tab.count(css(".crossing")) > 0 => tab.press_in(css(".crossing:nth-of-type(1)"), "enter")
+    10..=12 if tab.count(css(".crossing")) > 0 =>
+      tab.press_in(css(":not(.crossing) + .crossing"), "enter")
     else => {
       // On the trefoil, these stops give each answer, a tangency and a triple crossing.
       from = spot_of(tab, "[aria-label='Point 5']", "cx", "cy")

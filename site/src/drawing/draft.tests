@@ -17,3 +17,17 @@ test "a warning lasts for the rest of its edit, and no longer" {
   expect not untied.continued(outcome(shapes.trefoil)).has_changed_answer()
   expect not untied.edited(outcome(shapes.waist(60))).has_changed_answer()
 }
+
+test "a drag that began with no answer is compared with the first that it showed" {
+  knotted = Draft(Diagram(shapes.waist(0))).continued(outcome(shapes.trefoil))
+  expect not knotted.has_changed_answer()
+  expect knotted.continued(outcome(shapes.waist(50))).has_changed_answer()
+}
+
+test "the comparison starts afresh at another drawing, even one that has no code" {
+  trefoil = Draft(Diagram(shapes.trefoil))
+  unclear = trefoil.edited(outcome(shapes.waist(0)))
+  returned = Draft(Diagram(shapes.waist(50)), drawing: 1).revisiting(unclear, :back)
+  expect not returned.revisiting(trefoil, :back).has_changed_answer()
+  expect not returned.edited(outcome(shapes.waist(50))).has_changed_answer()
+}

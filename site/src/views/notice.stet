@@ -61,7 +61,9 @@ view ChangedAnswer() {
       </strong>
       "The answer has changed, so this is a different knot."
     </p>
-    <button class="small" on.click={editor.undo()}>"Undo that"</button>
+    if not editor.draft.is_revisited {
+      <button class="small" on.click={editor.undo_to_code()}>"Undo that"</button>
+    }
   </div>
 }
 
