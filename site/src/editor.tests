@@ -1,7 +1,7 @@
 import random
 import test_tabs { BrowserTab, css, open_tab, wait }
 import ./drawing/picture { Picture, Spot, Stroke, spots_in }
-import ./screen { code, drag, figures, headline, plain_hint, point, pull }
+import ./screen { code, drag, figures, headline, link_a, link_b, plain_hint, point, pull }
 
 with test_tabs
 
@@ -86,6 +86,21 @@ test "through any edits, the readout is that of the picture, and each new answer
   }
 
   expect warnings >= 5 and 45 <= codes < 90
+}
+
+test "no number covers a crossing that's hemmed in" {
+  (link, gauss) = each(
+    (link_a, "U1- O2+ U3+ O4- U4- O5+ U2+ O6- U6- O3+ U5+ O1-"),
+    (link_b, "O1+ U2+ O3- U4- O5- U6- O2+ U1+ O6- U5- O4- U3-"),
+  )
+  tab = open_tab("/#{link}")
+  expect code(tab) == gauss and tab.count(css("tbody strong")) == 6
+  for number in 1..=6 {
+    crossing = spot_of(tab, "[aria-label='Crossing {number}']", "cx", "cy")
+    for (_, spot) in picture_on(tab).numbers {
+      expect (spot.x - crossing.x).hypot(spot.y - crossing.y) > 12.0
+    }
+  }
 }
 
 const now = "Now three-colorable."
