@@ -1,6 +1,8 @@
 import ../geometry/shapes
 import ../geometry/sheet { Point }
+import ../screen { link_a, link_b }
 import ./examples { Example }
+import ./link
 import ./picture { Picture, Spot, Stroke, spots_in }
 import ./reshape
 
@@ -111,4 +113,24 @@ test "a break doesn't hide a U-turn" { expect_readable(shapes.varied(37377), [1,
 
 test "a number isn't far out between two crossings" {
   expect_readable(shapes.varied(each(132663, 285851)), [1, 5])
+}
+
+fn expect_uncovered(diagram: Diagram) {
+  for seen in [picture_in_svg(svg(diagram, Style {})), picture_in_tikz(tikz(diagram, Style {}))] {
+    for (_, spot) in seen.numbers {
+      for crossing in diagram.crossings.all {
+        expect crossing.meeting.spot().distance(Vector(spot.x, spot.y)) > 12.0
+      }
+    }
+  }
+}
+
+test "no number in a file is within 12 of a crossing, with or without a code" (seed: u64) {
+  expect_uncovered(Diagram(shapes.varied(seed)))
+}
+
+test "no number in a file covers a crossing that's hemmed in" {
+  diagram = link.parse(each(link_a, link_b)) else panic("it's a good link")
+  expect_uncovered(diagram)
+  expect_true_files(diagram)
 }

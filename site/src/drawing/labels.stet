@@ -18,6 +18,11 @@ pub fn place(diagram: Diagram) -> List<Label> {
     result[i].number == own.number and belongs_to(own, result[i].spot, diagram.crossings.all)
   }
 
+  // No number hides a crossing, whether or not it's its own.
+  claim every label in result {
+    every crossing in diagram.crossings.all { crossing.meeting.spot().distance(label.spot) > 12.0 }
+  }
+
   all = diagram.in_travel_order()
   var placed = List<Label>()
   for index, crossing in all {
