@@ -95,6 +95,7 @@ test "no number covers a crossing that's hemmed in" {
   )
   tab = open_tab("/#{link}")
   expect code(tab) == gauss and tab.count(css("tbody strong")) == 6
+  expect tab.count(css("#sheet text")) == 6 and tab.count(css(".left-off")) == 0
   for number in 1..=6 {
     crossing = spot_of(tab, "[aria-label='Crossing {number}']", "cx", "cy")
     for (_, spot) in picture_on(tab).numbers {

@@ -51,5 +51,6 @@ pub fn choose_earlier(tab: BrowserTab, number: Int) {
 
 // These have codes, though others hem in crossing 3 of the first and crossing 2 of the second.
 pub const link_a = "76~269.36_207.80_174.340_463.544_791.154_214.576_525.243_195.497~-1_2_3_-4_5_-6"
+
 pub const link_b =
   "93~646.461_821.180_478.430_187.73_74.581_616.404_136.596_238.328_347.409_829.361~1_2_-3_-4_-5_-6"

@@ -55,7 +55,8 @@ fn svg_annotations(figure: Figure) -> List<Html> {
   )
   marks.push("<polygon points='{svg_points(figure.arrow)}'/>\n")
   for label in figure.labels {
-    (x, baseline) = (label.spot.x.to_fixed(1), (label.spot.y + 7.0).to_fixed(1))
+    spot = label.spot else continue
+    (x, baseline) = (spot.x.to_fixed(1), (spot.y + 7.0).to_fixed(1))
     marks.push("<text x='{x}' y='{baseline}'>{label.number}</text>\n")
   }
 
@@ -89,7 +90,8 @@ pub fn tikz(diagram: Diagram, style: Style) -> Text {
     lines.push("  \\fill {tikz_spot(figure.start)} circle[radius=0.8mm];")
     lines.push("  \\fill {tikz_path(figure.arrow)} -- cycle;")
     for label in figure.labels {
-      lines.push("  \\node[font=\\scriptsize] at {tikz_spot(label.spot)} \{{label.number}};")
+      spot = label.spot else continue
+      lines.push("  \\node[font=\\scriptsize] at {tikz_spot(spot)} \{{label.number}};")
     }
   }
 

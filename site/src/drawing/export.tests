@@ -2,6 +2,7 @@ import ../geometry/shapes
 import ../geometry/sheet { Point }
 import ../screen { link_a, link_b }
 import ./examples { Example }
+import ./labels
 import ./link
 import ./picture { Picture, Spot, Stroke, spots_in }
 import ./reshape
@@ -68,6 +69,17 @@ fn picture_in_tikz(file: Str) -> Picture {
   seen
 }
 
+// A reader can't see a number that had no room, but still finds that crossing's passes and sign.
+fn as_printed(take text: Text, diagram: Diagram) -> Text {
+  for label in labels.place(diagram).filter(label => label.spot is none) {
+    for (pass, sign) in [("O", "+"), ("O", "-"), ("U", "+"), ("U", "-")] {
+      text = text.replace("{pass}{label.number}{sign}", "{pass}{sign}")
+    }
+  }
+
+  text
+}
+
 fn expect_true_files(diagram: Diagram) {
   is_colorable = Reading(diagram).is_colorable() else return
   (as_svg, as_tikz) = (svg(diagram, Style {}), tikz(diagram, Style {}))
@@ -76,8 +88,8 @@ fn expect_true_files(diagram: Diagram) {
   expect seen.color_count == if is_colorable { 3 } else { 1 }
 
   written = ["Gauss code: {seen.gauss}", seen.planar, "Writhe: {seen.writhe}"]
-  expect between(as_svg, "<desc>", "</desc>") == written.join("\n")
-  expect as_tikz.starts_with("% {written.join("\n% ")}\n")
+  expect as_printed(between(as_svg, "<desc>", "</desc>"), diagram) == written.join("\n")
+  expect as_printed(as_tikz, diagram).starts_with("% {written.join("\n% ")}\n")
 }
 
 test "an example's files carry the codes that a reader finds in their pictures" {
@@ -133,4 +145,14 @@ test "no number in a file covers a crossing that's hemmed in" {
   diagram = link.parse(each(link_a, link_b)) else panic("it's a good link")
   expect_uncovered(diagram)
   expect_true_files(diagram)
+}
+
+test "a number that has no room is left off both pictures, but stays in their codes" {
+  diagram = Diagram(shapes.scattered(26221, 9))
+  expect_readable(diagram.points, [])
+  (as_svg, as_tikz) = (svg(diagram, Style {}), tikz(diagram, Style {}))
+  for (file, seen) in [(as_svg, picture_in_svg(as_svg)), (as_tikz, picture_in_tikz(as_tikz))] {
+    expect seen.numbers.map(number => number.0).join("") == "1234567"
+    expect file.contains("O8+") and file.contains("U8+")
+  }
 }

@@ -44,7 +44,7 @@ test "the trefoil's arcs have a color each, and the one at the start is blue" {
   figure = Figure(trefoil, Reading(trefoil).coloring)
   expect figure.arcs.filter_map(arc => arc.color) == [:red, :gold, :blue]
   for label in figure.labels {
-    expect nearest_crossing(trefoil, label.spot).number == label.number
+    expect label.spot.map(spot => nearest_crossing(trefoil, spot).number) == label.number
   }
 }
 

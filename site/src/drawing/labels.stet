@@ -8,19 +8,34 @@ import ./diagram { Diagram }
 
 const label_room = 16.0
 
-pub data Label { key number: Int, spot: Vector }
+// A number whose middle is this near a crossing hides which strand is on top.
+const covering_distance = 12.0
 
-// Each number goes in the first corner of its crossing that has room, or else in the roomiest.
+// This leaves some to spare, since the files round a number's place, and fonts center it unalike.
+const innermost_distance = covering_distance + 0.5
+
+// Steps from a crossing to the innermost spots all round it, 5 degrees apart.
+const ring: List<Vector> = List.filled_by(72, index => {
+  angle = F64(index * 5).to_radians()
+  Vector(angle.cos(), angle.sin()).times(innermost_distance)
+})
+
+// A number that has no room has no spot, and is left off the picture.
+pub data Label { key number: Int, spot: Vector? }
+
+// Each number goes in the first corner of its crossing that has room, or else in the roomiest. If
+// no corner will do, it goes anywhere round the crossing that will.
 pub fn place(diagram: Diagram) -> List<Label> {
-  // Each crossing gets one number, which is either right on it or nearer to it than to any other.
+  // Each crossing gets one label, and a number that's printed is nearer to it than to any other.
   claim result.size == diagram.crossings.all.size
   claim every i, own in diagram.in_travel_order() {
-    result[i].number == own.number and belongs_to(own, result[i].spot, diagram.crossings.all)
+    result[i].number == own.number
+      and if result[i].spot is some(spot) { belongs_to(own, spot, diagram.crossings.all) }
   }
 
   // No number hides a crossing, whether or not it's its own.
   claim every label in result {
-    every crossing in diagram.crossings.all { crossing.meeting.spot().distance(label.spot) > 12.0 }
+    if label.spot is some(spot) { is_clear(spot, diagram.crossings.all) }
   }
 
   all = diagram.in_travel_order()
@@ -28,33 +43,51 @@ pub fn place(diagram: Diagram) -> List<Label> {
   for index, crossing in all {
     invariant placed.size == index
     invariant every i, label in placed {
-      label.number == all[i].number and belongs_to(all[i], label.spot, all)
+      label.number == all[i].number
+        and if label.spot is some(spot) { belongs_to(all[i], spot, all) and is_clear(spot, all) }
     }
 
-    choices = corners(diagram.curve, crossing.meeting).filter_map(it => drawn_in(it, crossing, all))
-    spot = roomiest(choices, diagram.curve, placed)
-    placed.push(Label { number: crossing.number, spot: spot else crossing.meeting.spot() })
+    spot = roomiest(choices_for(crossing, diagram.curve, all), diagram.curve, placed)
+    placed.push(Label { number: crossing.number, spot })
   }
 
   placed
 }
 
 spec fn belongs_to(own: Crossing, spot: Vector, all: [Crossing]) -> Bool {
-  identical(spot, own.meeting.spot()) or every other in all {
+  every other in all {
     other.number == own.number
       or other.meeting.spot().distance(spot) >= own.meeting.spot().distance(spot) * 1.5 + 5.0
   }
 }
 
-// Brings a spot toward its crossing until it can't be taken for another's. In a drawing with a
-// code, crossings are 18 apart, so 5 away is always near enough.
-fn drawn_in(corner: Vector, own: Crossing, all: [Crossing]) -> Vector? {
-  claim if result is some(spot) { belongs_to(own, spot, all) }
+spec fn is_clear(spot: Vector, all: [Crossing]) -> Bool {
+  every crossing in all { crossing.meeting.spot().distance(spot) > 12.0 }
+}
 
-  innermost = own.meeting.spot().toward(corner, 5.0 / own.meeting.spot().distance(corner))
+// A spot that fits still does when it's brought straight in to the ring. So if there's no room on
+// the ring, there's none farther out.
+fn choices_for(own: Crossing, curve: Curve, all: [Crossing]) -> List<Vector> {
+  claim every spot in result { belongs_to(own, spot, all) and is_clear(spot, all) }
+
+  in_corners = corners(curve, own.meeting).filter_map(corner => drawn_in(corner, own, all))
+  if not in_corners.is_empty() { return in_corners }
+
+  // The neighbors alone rule out most spots, which is quicker in a large drawing.
+  middle = own.meeting.spot()
+  neighbors = all.filter(other => other.meeting.spot().distance(middle) < 2.0 * innermost_distance)
+  ring.map(step => middle.plus(step)).filter(it => fits(it, own, neighbors) and fits(it, own, all))
+}
+
+// Brings a spot toward its crossing until it can't be taken for another's.
+fn drawn_in(corner: Vector, own: Crossing, all: [Crossing]) -> Vector? {
+  claim if result is some(spot) { belongs_to(own, spot, all) and is_clear(spot, all) }
+
+  middle = own.meeting.spot()
+  innermost = middle.toward(corner, innermost_distance / middle.distance(corner))
   for tenths in 0..=10 {
     spot = corner.toward(innermost, F64(tenths) / 10.0)
-    if is_beside(spot, own, all) { return spot }
+    if fits(spot, own, all) { return spot }
   }
 
   none
@@ -62,9 +95,12 @@ fn drawn_in(corner: Vector, own: Crossing, all: [Crossing]) -> Vector? {
 
 // Every other crossing has to be well farther off, since the eye can't place one exactly in its
 // gap.
-fn is_beside(spot: Vector, own: Crossing, all: [Crossing]) -> Bool {
+fn fits(spot: Vector, own: Crossing, all: [Crossing]) -> Bool {
   limit = own.meeting.spot().distance(spot) * 1.5 + 5.0
-  all.all(other => other.number == own.number or other.meeting.spot().distance(spot) >= limit)
+  sheet.distance_to_edge(spot) > 0.0 and all.all(other => {
+    distance = other.meeting.spot().distance(spot)
+    distance > covering_distance and (other.number == own.number or distance >= limit)
+  })
 }
 
 fn roomiest(choices: [Vector], curve: Curve, placed: [Label]) -> Vector? {
@@ -86,7 +122,7 @@ fn room_at(spot: Vector, curve: Curve, placed: [Label]) -> F64 {
   var room = min(label_room, sheet.distance_to_edge(spot))
   for segment in curve.segments { room = min(room, segment.end.spot.distance(spot)) }
   for label in placed {
-    room = min(room, label.spot.distance(spot) - label_room / 2.0)
+    if label.spot is some(taken) { room = min(room, taken.distance(spot) - label_room / 2.0) }
   }
 
   room

@@ -57,7 +57,8 @@ view Rope() {
   </g>
   <polygon class="arrow" points={svg_points(editor.figure.arrow)}/>
   for label in editor.figure.labels {
-    <text class="label" x={label.spot.x} y={label.spot.y} aria-hidden="true">"{label.number}"</text>
+    spot = label.spot else continue
+    <text class="label" x={spot.x} y={spot.y} aria-hidden="true">"{label.number}"</text>
   }
 }
 

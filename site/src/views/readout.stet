@@ -11,6 +11,7 @@ pub view Readout() {
     if editor.reading.code is some(code) {
       <section aria-label="Invariants"><Figures/><Jones code={code}/></section>
       <Codes code={code}/>
+      <LeftOff/>
       <CrossingList code={code}/>
     } else {
       <NoCode/>
@@ -51,6 +52,23 @@ view Jones(code: Code) {
     <p class="muted">
       "The Jones polynomial is worked out for up to {jones.most_crossings} crossings."
     </p>
+  }
+}
+
+// This is apart from the line below the drawing, so that it never takes a warning's place.
+view LeftOff() {
+  live numbers =
+    editor.figure.labels.filter(label => label.spot is none).map(label => label.number).sorted()
+
+  if not @numbers.is_empty() {
+    listed = @numbers.map(number => "{number}").join(", ")
+    (noun, pronoun) = if @numbers.size == 1 { ("number", "it") } else { ("numbers", "them") }
+    <section class="left-off">
+      <p>
+        <strong>"No room in the picture for {noun} {listed}. "</strong>
+        "Spread the strands to bring {pronoun} back."
+      </p>
+    </section>
   }
 }
 

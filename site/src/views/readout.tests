@@ -1,5 +1,5 @@
 import test_tabs { BrowserTab, css, open_tab }
-import ../screen { code }
+import ../screen { code, drag, headline }
 
 with test_tabs
 
@@ -58,4 +58,30 @@ test "going from a large knot to smaller ones leaves nothing behind" {
   for name in ["Carrick mat", "Trefoil", "Unknot"] { tab.click(name) }
   expect tab.is_visible("With no crossings, the code is empty.") and tab.is_disabled("Copy")
   expect tab.is_visible("None yet. Pull the rope across itself.")
+}
+
+const crowded =
+  "/#89~764.80_208.608_578.372_858.492_261.348_300.144_468.582_611.67_619.56~-1_-2_-3_4_5_-6_-7_8"
+
+test "a number that has no room is named beside any warning, until the strands are spread" {
+  tab = open_tab(crowded)
+  note = "No room in the picture for number 8. Spread the strands to bring it back."
+  expect tab.texts(css(".left-off")) == [note] and tab.count(css("tbody strong")) == 8
+  expect tab.texts(css("#sheet text")).join("") == "1234567"
+  tab.click("Crossing 8")
+  expect code(tab)?.contains("O8-") == true
+  expect headline(tab) == "No longer three-colorable." and tab.texts(css(".left-off")) == [note]
+  drag(tab, [(261, 348), (261, 420)])
+  expect code(tab) is not none and tab.count(css(".left-off")) == 0
+  expect tab.texts(css("#sheet text")).has("8")
+}
+
+test "each number that has no room is named, but only while there's a code" {
+  tab = open_tab(
+    "/#179~486.313_472.339_450.342_428.339_414.313_433.294_459.308_462.330_459.352_433.366_414.347_428.321_450.318_472.321_486.347_467.366_441.352_438.330_441.308_467.294~-1_2_3_-4_-5_6_-7_8"
+  )
+  expect tab.texts(css(".left-off"))
+    == ["No room in the picture for numbers 2, 3, 6, 8. Spread the strands to bring them back."]
+  tab.press_in("Point 3", "down")
+  expect code(tab) is none and tab.count(css(".left-off")) == 0
 }
