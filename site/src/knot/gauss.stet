@@ -102,3 +102,6 @@ pub fn Pass.text(self) -> Text {
 }
 
 pub fn Code.text(self) -> Text { @passes.map(pass => pass.text()).join(" ") }
+
+// A pass as it's written, which doesn't say where on a curve it is.
+pub data Symbol { number: Int, is_over: Bool, is_positive: Bool }
