@@ -105,3 +105,14 @@ pub fn Code.text(self) -> Text { @passes.map(pass => pass.text()).join(" ") }
 
 // A pass as it's written, which doesn't say where on a curve it is.
 pub data Symbol { number: Int, is_over: Bool, is_positive: Bool }
+
+pub fn Code.symbols(self) -> List<Symbol> {
+  claim result.size == @passes.size
+  claim every i, pass in @passes {
+    result[i].number == pass.number
+      and result[i].is_over == pass.is_over
+      and result[i].is_positive == pass.is_positive
+  }
+
+  @passes.map(it => Symbol { number: it.number, is_over: it.is_over, is_positive: it.is_positive })
+}

@@ -22,11 +22,13 @@ pub fn planar_text(code: Code) -> Text {
 
 // When the passes are counted from 1, each crossing gets an odd and an even number. The
 // Dowker-Thistlethwaite code lists the partners of 1, 3, 5 and so on, with a minus for an overpass.
-pub fn dowker_text(code: Code) -> Text {
+pub fn dowker(code: Code) -> List<Int> {
   pairs = code.visits().map(visits => {
     (over, under) = (visits.over + 1, visits.under + 1)
     if over % 2 == 1 { (over, under) } else { (under, -over) }
   })
 
-  "DT[{pairs.sorted().map(((_, even)) => "{even}").join(", ")}]"
+  pairs.sorted().map(((_, even)) => even)
 }
+
+pub fn dowker_text(code: Code) -> Text { "DT[{dowker(code).map(even => "{even}").join(", ")}]" }
