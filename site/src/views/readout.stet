@@ -3,11 +3,13 @@ import ../editor
 import ../knot/catalog
 import ../knot/gauss { Code }
 import ../knot/jones
+import ./code_box { CodeBox }
 import ./codes { Codes }
 import ./crossing_list { CrossingList }
 
 pub view Readout() {
   <div class="readout">
+    <CodeBox/>
     if editor.reading.code is some(code) {
       <section aria-label="Invariants"><Figures/><Jones code={code}/></section>
       <Codes code={code}/>
