@@ -21,4 +21,14 @@ dt { color: var(--muted-foreground); font-size: 0.8rem }
 .facts div { display: grid; grid-template-columns: 8rem 1fr; align-items: baseline }
 .facts dd { font: 1.05rem / 1.35 var(--font-heading); font-variant-numeric: lining-nums }
 
+/* A long one scrolls, so that the code stays in view. A shadow shows until its end is reached. */
+.polynomial {
+  max-height: 4.5lh;
+  overflow-y: auto;
+  scrollbar-width: thin;
+  background:
+    linear-gradient(var(--paper), var(--paper)) bottom / 100% 0.8rem no-repeat local,
+    linear-gradient(transparent, var(--grid)) bottom / 100% 0.8rem no-repeat;
+}
+
 .no-code h2 { color: var(--flaw) }

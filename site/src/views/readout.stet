@@ -44,7 +44,10 @@ view Jones(code: Code) {
   if @found is some(polynomial) {
     <dl class="facts">
       <div><dt>"Determinant"</dt><dd>"{jones.determinant(polynomial)}"</dd></div>
-      <div><dt>"Jones polynomial"</dt><dd>{polynomial.text()}</dd></div>
+      <div>
+        <dt>"Jones polynomial"</dt>
+        <dd class="polynomial" tabindex="0"><span>{polynomial.text()}</span></dd>
+      </div>
       <div>
         <dt>"Same polynomial as"</dt>
         <dd>{catalog.name_for(polynomial) else "No knot in this page's short list"}</dd>

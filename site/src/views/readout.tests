@@ -1,5 +1,5 @@
-import test_tabs { BrowserTab, css, open_tab }
-import ../screen { code, drag, headline }
+import test_tabs { BrowserTab, css, open_blank_tab, open_tab }
+import ../screen { code, drag, headline, link_of_forty }
 
 with test_tabs
 
@@ -84,4 +84,22 @@ test "each number that has no room is named, but only while there's a code" {
     == ["No room in the picture for numbers 2, 3, 6, 8. Spread the strands to bring them back."]
   tab.press_in("Point 3", "down")
   expect code(tab) is none and tab.count(css(".left-off")) == 0
+}
+
+test "a long Jones polynomial leaves the code's first line in view, and can all be read" {
+  tab = open_blank_tab()
+  tab.resize(1280, 800)
+  tab.visit("/#{link_of_forty}")
+  polynomial = tab.texts(css(".polynomial"))[0]
+  expect polynomial.words().list().count(word => word is not "+" | "−") == 41
+  for _ in ["with the box shut", "and open"] {
+    (first, column) =
+      (tab.bounding_box(css("#code span:first-child")), tab.bounding_box(css(".readout")))
+    expect first.y + first.height <= min(800.0, column.y + column.height)
+    tab.click("From a code")
+  }
+
+  tab.scroll_by(css(".polynomial"), 0.0, 1000.0)
+  (terms, frame) = (tab.bounding_box(css(".polynomial span")), tab.bounding_box(css(".polynomial")))
+  expect terms.y < frame.y and terms.y + terms.height <= frame.y + frame.height
 }
