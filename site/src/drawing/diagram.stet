@@ -35,6 +35,24 @@ pub fn Diagram.new(take points: List<Point>) -> Diagram {
   Diagram { points, curve, crossings }.alternating()
 }
 
+// `signed` has each crossing's number in travel order, with its sign. This returns none if there
+// isn't one for each crossing of the curve, or if one is zero or is there twice.
+pub fn Diagram.with_signed_numbers(take points: List<Point>, signed: [Int]) -> Diagram? {
+  plain = Diagram(points)
+  if signed.size != plain.crossings.all.size { return none }
+  var crossings = Crossings()
+  ordered = plain.in_travel_order()
+  for index, crossing in ordered {
+    invariant identical(crossings.meetings(), ordered[..index].map(done => done.meeting))
+
+    number = signed[index]
+    if number == 0 or crossings.has(number.abs()) { return none }
+    crossings.add(Crossing.with_sign(number.abs(), crossing.meeting, number > 0))
+  }
+
+  Diagram.from_parts(plain.points, plain.curve, crossings)
+}
+
 pub fn Diagram.from_parts(
   take points: List<Point>,
   take curve: Curve,

@@ -30,7 +30,7 @@ fn between(text: Str, opening: Str, closing: Str) -> Text {
   (text.cut_text(opening).1 else panic("{text} has no {opening}")).cut_text(closing).0
 }
 
-fn picture_in_svg(file: Str) -> Picture {
+pub fn picture_in_svg(file: Str) -> Picture {
   var seen = Picture {}
   for line in file.lines() {
     if line.starts_with("<polyline") {

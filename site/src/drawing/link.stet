@@ -3,7 +3,6 @@
 // drawing. Then come the control points, and then the crossings' numbers in travel order, each with
 // its sign, which is enough to tell which strand is on top.
 import ../geometry/sheet { Point }
-import ../knot/crossings { Crossing, Crossings }
 import ./diagram { Diagram, fewest_points, most_points }
 
 pub fn write(diagram: Diagram) -> Text {
@@ -32,20 +31,10 @@ fn parse_drawing(text: Str) -> Diagram? {
   for part in points_text.split('_') { points.push(try parse_point(part)) }
   if not (fewest_points <= points.size <= most_points) { return none }
 
-  plain = Diagram(points)
   numbers: List<Str> = if numbers_text is some(all) { all.split('_').list() } else { [] }
-  if numbers.size != plain.crossings.all.size { return none }
-  var crossings = Crossings()
-  ordered = plain.in_travel_order()
-  for index, crossing in ordered {
-    invariant identical(crossings.meetings(), ordered[..index].map(done => done.meeting))
-
-    signed = Int(try i32.of(try numbers[index].to_int()))
-    if signed == 0 or crossings.has(signed.abs()) { return none }
-    crossings.add(Crossing.with_sign(signed.abs(), crossing.meeting, signed > 0))
-  }
-
-  Diagram.from_parts(plain.points, plain.curve, crossings)
+  var signed = List<Int>()
+  for number in numbers { signed.push(Int(try i32.of(try number.to_int()))) }
+  Diagram.with_signed_numbers(points, signed)
 }
 
 fn parse_point(text: Str) -> Point? {

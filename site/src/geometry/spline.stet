@@ -12,19 +12,20 @@ pub fn spans_through(points: [Point]) -> List<Span> {
   count = points.size
   var spots = points.map(point => point.spot())
   for rank, index in standard_order(points) { spots[index] = spots[index].plus(tie_breaker(rank)) }
-  headings = List.filled_by(count, i => {
-    heading(spots[(i + count - 1) % count], spots[i], spots[(i + 1) % count])
-  })
-
   List.filled_by(count, i => {
-    next = (i + 1) % count
-    Span {
-      start: spots[i],
-      start_handle: handle(spots[i], headings[i], spots[next]),
-      end_handle: handle(spots[next], headings[next].times(-1.0), spots[i]),
-      end: spots[next],
-    }
+    (before, next, after) = ((i + count - 1) % count, (i + 1) % count, (i + 2) % count)
+    Span(spots[before], spots[i], spots[next], spots[after])
   })
+}
+
+// The span between the middle two of four points in a row.
+pub fn Span.new(before: Vector, start: Vector, end: Vector, after: Vector) -> Span {
+  Span {
+    start,
+    start_handle: handle(start, heading(before, start, end), end),
+    end_handle: handle(end, heading(start, end, after).times(-1.0), start),
+    end,
+  }
 }
 
 // Control points are on a grid, so they often coincide or line up exactly. Moving each by a

@@ -22,6 +22,11 @@ pub fn Route.of(take symbols: List<Symbol>) -> Route? {
 
 pub fn Route.crossing_count(self) -> Int { @symbols.size / 2 }
 
+// The first pass through each crossing, in travel order.
+pub fn first_passes(partners: [Int]) -> List<Int> {
+  List.filled_by(partners.size, pass => Int(pass)).filter(pass => pass < partners[pass])
+}
+
 // One side of an edge, which is on the right of someone who walks it this way. Each edge has the
 // index of the pass that it leads to.
 pub data Side { edge: Int, is_forward: Bool }
@@ -58,7 +63,7 @@ fn Route.after_right_turn(self, side: Side) -> Side {
 // The route of a code that has no signs, or none if no choice of them gives one. The first crossing
 // of each part of a sum is made positive, and crossings are numbered in travel order.
 pub fn Route.with_signs_chosen(partners: [Int], overpasses: [Bool]) -> Route? {
-  firsts = List.filled_by(partners.size, i => Int(i)).filter(pass => pass < partners[pass])
+  firsts = first_passes(partners)
 
   // Whether the second strand runs to the right of the first, at each crossing's first pass.
   var runs_right = Map<Int, Bool>()

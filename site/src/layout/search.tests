@@ -1,0 +1,74 @@
+import ../drawing/examples { Example }
+import ../drawing/export { Style, picture_in_svg }
+import ../drawing/link
+import ../knot/gauss { Code }
+import ../knot/given { conway_dowker, kinks, text_of }
+import ../knot/notations
+
+fn drawn_from(text: Str) -> Diagram {
+  diagram_for(given.read(text)) else panic("{text} wasn't drawn")
+}
+
+// The Gauss code that someone would read off the ink, with each number printed.
+fn seen_in(drawn: Diagram) -> Text { picture_in_svg(export.svg(drawn, Style {})).findings().gauss }
+
+// "O1+ O2+" and so on, and then back down to "U1+". Each loop lies inside the one before.
+pub fn nest(count: Size) -> Text {
+  (List.filled_by(count, i => "O{i + 1}+") + List.filled_by(count, i => "U{count - i}+")).join(" ")
+}
+
+test "the ticket's knots are drawn with their codes, and with room" {
+  text = each(
+    "u7-, o2+, u30+, o7−, u4-, o30+, u2+, o4-",
+    "PD[X[1,4,2,5], X[3,8,4,9], X[5,10,6,1], X[9,6,10,7], X[7,2,8,3]]",
+    "[[1,5,2,4],[3,1,4,6],[5,3,6,2]]",
+    conway_dowker,
+    "DT[4, 8, 10, 14, 2, 16, 20, 6, 22, 12, 24, 18]",
+  )
+
+  drawn = drawn_from(text)
+  expect seen_in(drawn) == text_of(given.read(text).route.symbols) and drawn.points.size <= 70
+  for index, meeting in drawn.meetings() {
+    expect meeting.sine.abs().asin().to_degrees() >= 40.0
+    expect drawn.meetings()[..index].all(other => other.spot().distance(meeting.spot()) >= 40.0)
+    expect drawn.points.all(point => point.spot().distance(meeting.spot()) > 18.0)
+  }
+
+  (xs, ys) = (drawn.points.map(point => point.x).sorted(), drawn.points.map(it => it.y).sorted())
+  expect xs[xs.size - 1] - xs[0] > 450 and ys[ys.size - 1] - ys[0] > 450
+}
+
+test "kinks, nests and sums are drawn as they are" {
+  text = each(
+    "U1- O1-",
+    "U1+ O1+",
+    nest(12),
+    kinks(12),
+    "O1+ U2+ O3+ U1+ O2+ U3+ O4- U5- O6- U4- O5- U6-",
+  )
+  expect seen_in(drawn_from(text)) == text
+}
+
+test "an empty code gives a plain loop, which isn't the example that's never kept" {
+  drawn = drawn_from(each("DT[]", "PD[]"))
+  expect drawn.crossings.all.is_empty() and drawn != Example.unknot.diagram()
+}
+
+test "each example's three codes are drawn" {
+  code = Code(each(Example.all).diagram().crossings)
+  if not code.passes.is_empty() { expect seen_in(drawn_from(code.text())) == code.text() }
+  (dowker, planar) = (notations.dowker_text(code), notations.planar_text(code))
+  expect notations.dowker_text(Code(drawn_from(dowker).crossings)) == dowker
+  expect notations.planar_text(Code(drawn_from(planar).crossings)) == planar
+}
+
+test "a drawing that's found is the same each time, and after a trip through its link" {
+  drawn = drawn_from(conway_dowker)
+  expect drawn == drawn_from(conway_dowker) and link.parse(link.write(drawn)) == drawn
+}
+
+test "points whose curve has another code are turned down" {
+  points = Example.trefoil.diagram().points
+  expect through(points, given.read("O1+ U2+ O3+ U1+ O2+ U3+")) == Example.trefoil.diagram()
+  expect through(points, given.read(each("O1- U2- O3- U1- O2- U3-", kinks(3), kinks(2)))) is none
+}
