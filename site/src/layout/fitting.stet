@@ -76,16 +76,19 @@ fn Track.slide(self, edit stops: [Int], index: Int, stride: Int) {
   stops[index] = best
 }
 
-// A stop shapes four spans, which should follow the track and not be short. It should also keep
-// clear of the crossings.
+// A stop should keep clear of the crossings. The four spans that it shapes should follow the track,
+// and be much the same length, since a short one beside a long one makes a bump.
 fn Track.misfit(self, stops: [Int], index: Int) -> F64 {
   spot = @spots[stops[index]]
-  var total = 12.0 * @crossings.sum(crossing => max(crossing_room - crossing.distance(spot), 0.0))
+  var total = 40.0 * @crossings.sum(crossing => max(crossing_room - crossing.distance(spot), 0.0))
+  var previous: F64? = none
   for offset in -2..=1 {
     first = (index + offset).floor_mod(stops.size)
     span = span_from(first, stops, @spots)
     total += @straying(span, stops[first], stops[(first + 1) % stops.size])
-    total += 2000.0 / span.start.distance(span.end)
+    chord = span.start.distance(span.end)
+    if previous is some(other) { total += 25.0 * (chord / other + other / chord) }
+    previous = chord
   }
 
   total

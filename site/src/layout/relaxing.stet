@@ -9,8 +9,8 @@ const reach = 4.0
 const crossing_reach = 7.0
 
 const tension = 2.0
-const stiffness = 120.0
-const squareness = 100.0
+const stiffness = 130.0
+const squareness = 200.0
 const crossing_push = 4.0
 const momentum = 0.97
 const link_length = 2.7
@@ -181,10 +181,12 @@ fn straighten(edit loads: [Load], beads: [Vector], bend: Joint) {
   loads[bend.bead].add(arms.back.plus(arms.ahead), -stretch, 0.0)
 }
 
+// Forcing a right angle would put a wiggle in each strand, so this only opens a corner that's sharp.
 fn square(edit loads: [Load], beads: [Vector], corner: Joint) {
   arms = Arms(beads, corner)
   strength = squareness / (arms.back_length + arms.ahead_length)
-  open_out(edit loads, corner, arms, strength * arms.back.dot(arms.ahead), strength)
+  excess = max(arms.back.dot(arms.ahead) - 0.3, 0.0)
+  open_out(edit loads, corner, arms, 2.0 * strength * excess, strength)
 }
 
 // Turns a joint's two links away from each other.
