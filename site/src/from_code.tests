@@ -1,6 +1,9 @@
-import test_tabs { BrowserTab, css, open_tab }
-import ./knot/given { kinks }
-import ./screen { code, count_earlier, drag }
+import test_tabs { BrowserTab, css, open_tab, wait }
+import ./knot/given { conway_dowker, conway_gauss, kinks }
+import ./layout/search { nest }
+import ./screen {
+  choose_earlier, code, count_earlier, drag, figures, headline, link_of_forty, plain_hint,
+}
 
 with test_tabs
 
@@ -21,6 +24,21 @@ fn compared(tab: BrowserTab, typed: Str) -> Text {
   shown(tab)
 }
 
+fn drawn(tab: BrowserTab, typed: Str) -> Text {
+  tab.type(box, typed)
+  tab.click("Draw it")
+  wait(50ms)
+  shown(tab)
+}
+
+fn determinant(tab: BrowserTab) -> Text { tab.texts(css(".facts dd"))[0] }
+
+fn gauss(tab: BrowserTab) -> Text? {
+  tab.click("Gauss")
+  code(tab)
+}
+
+const done = "Drawn. The picture has exactly this code."
 const matches = "Matches. The drawing has this code."
 const same = "Same diagram, written differently. Only the start, direction or numbering differs."
 const different = "A different diagram. It may still be the same knot."
@@ -92,10 +110,12 @@ const refusals: List<(Text, Text)> = [
   ("DT[4, 6, 8, 10, 2]", impossible),
 ]
 
-test "a bad code is refused, and the text and the drawing stay" {
+test "both buttons refuse a bad code, and the text and the drawing stay" {
+  set_time_limit(120s)
   tab = open_box()
   for (typed, expected) in refusals {
     expect compared(tab, typed) == expected and tab.value(box) == typed
+    expect drawn(tab, "{typed} ") == expected and tab.value(box) == "{typed} "
   }
 
   expect code(tab) == trefoil and tab.is_disabled("Undo") and count_earlier(tab) == 0
@@ -107,4 +127,103 @@ test "the box has the keys as soon as it's opened, and they set off no shortcut"
   for key in ["d", "u", "s", "m", "a", "r", "n", "x", "backspace"] { tab.press(key) }
   expect tab.value(box) == "dusmarn" and code(tab) == trefoil and tab.is_disabled("Undo")
   expect tab.attribute("Pull over", "aria-pressed") == "true" and not tab.is_checked("Solid rope")
+}
+
+test "a Gauss code opens as an example does, and is then a drawing of one's own" {
+  tab = open_tab("/")
+  tab.click("Cinquefoil")
+  tab.click("Crossing 1")
+  (flipped, wanted) = (code(tab), "U7- O2+ U30+ O7- U4- O30+ U2+ O4-")
+  expect figures(tab)[2] == "Yes"
+  tab.click("PD")
+  tab.click("From a code")
+  expect drawn(tab, "u7-, o2+, u30+, o7−, u4-, o30+, u2+, o4-") == done
+  expect code(tab) == wanted and tab.texts(css("tbody strong")) == ["7", "2", "30", "4"]
+  expect determinant(tab) == "5" and figures(tab)[2] == "No" and headline(tab) == plain_hint
+  expect count_earlier(tab) == 1
+  address = tab.address()
+  tab.click("Undo")
+  expect code(tab) == flipped and headline(tab) == plain_hint and shown(tab) == ""
+  tab.click("Redo")
+  tab.reload()
+  expect code(tab) == wanted and tab.address() == address
+  tab.click("Trefoil")
+  choose_earlier(tab, 1)
+  expect code(tab) == wanted and tab.address() == address
+}
+
+test "a PD code is drawn with its entries showing" {
+  tab = open_box()
+  expect drawn(tab, "PD[X[1,4,2,5], X[3,8,4,9], X[5,10,6,1], X[9,6,10,7], X[7,2,8,3]]") == done
+  expect code(tab) == "PD[X[1,4,2,5], X[7,2,8,3], X[3,8,4,9], X[5,10,6,1], X[9,6,10,7]]"
+  expect gauss(tab) == "U1- O2- U3- O1- U4- O5- U2- O3- U5- O4-"
+  expect figures(tab)[1] == "−5" and determinant(tab) == "7"
+  for (typed, expected) in [
+    ("[[1,5,2,4],[3,1,4,6],[5,3,6,2]]", "U1+ O2+ U3+ O1+ U2+ O3+"),
+    ("PD[X[1,2,2,1]]", "U1- O1-"),
+    ("PD[X[1,1,2,2]]", "U1+ O1+"),
+    ("PD[]", ""),
+  ] {
+    expect drawn(tab, typed) == done and gauss(tab) == expected
+  }
+}
+
+test "a DT code is drawn with its list showing, and a note on handedness" {
+  tab = open_box()
+  expect drawn(tab, conway_dowker).starts_with("Drawn, and the handedness was a choice.")
+  expect code(tab) == "DT[4, 8, 12, 2, -16, -18, 6, -20, -22, -14, -10]"
+  expect gauss(tab) == conway_gauss and figures(tab)[1] == "−1" and determinant(tab) == "1"
+  _ = drawn(tab, "DT[4, 8, 10, 14, 2, 16, 20, 6, 22, 12, 24, 18]")
+  expect figures(tab) == ["12", "−2", "Yes"] and determinant(tab) == "213"
+  _ = drawn(tab, "DT[4, 6, 2, 10, 12, 8]")
+  expect gauss(tab)?.starts_with("O1+ U2+ O3+") == true and figures(tab)[1] == "+6"
+  expect drawn(tab, "DT[]") == done and code(tab) == "DT[]"
+}
+
+test "twelve loops, each inside the last, are drawn with every number" {
+  tab = open_box()
+  expect drawn(tab, nest(12)) == done and code(tab) == nest(12) and figures(tab)[1] == "+12"
+  expect tab.count(css("#sheet text")) == 12
+}
+
+test "a knot that was drawn from its code is compared through its edits" {
+  tab = open_box()
+  _ = drawn(tab, conway_dowker)
+  tab.click("Edit")
+  tab.click("Reverse the direction")
+  expect compared(tab, conway_gauss) == same
+  tab.click("Undo")
+  expect compared(tab, conway_gauss) == matches
+  tab.click("Crossing 1")
+  expect compared(tab, conway_gauss) == different
+}
+
+test "a code of 40 crossings matches its drawing, and is drawn afresh" {
+  set_time_limit(120s)
+  tab = open_box("/#{link_of_forty}")
+  own = code(tab) else panic("it has a code")
+  expect compared(tab, own) == matches
+  expect drawn(tab, own) == done and code(tab) == own and tab.address() != "/#{link_of_forty}"
+}
+
+test "when there's no clear layout, the page says so and changes nothing" {
+  set_time_limit(120s)
+  tab = open_box()
+  expect drawn(tab, nest(40)).starts_with("Found no clear layout.") and tab.value(box) == nest(40)
+  expect code(tab) == trefoil and tab.is_disabled("Undo") and count_earlier(tab) == 0
+}
+
+test "a search is dropped if the text or the drawing changes first, or Compare is pressed" {
+  tab = open_box()
+  tab.type(box, "4 6 8 2")
+  tab.click("Draw it")
+  expect shown(tab).starts_with("Drawing…")
+  match each(0, 1, 2) {
+    0 => tab.type(box, "4 6 8")
+    1 => tab.click("Crossing 1")
+    else => tab.click("Compare")
+  }
+
+  wait(10s)
+  expect figures(tab)[0] == "3" and not shown(tab).starts_with("Draw")
 }

@@ -18,6 +18,7 @@ pub view CodeBox() {
         on.input={from_code.set_text(value)}
       ></textarea>
       <div class="row">
+        <button class="small" on.click={from_code.draw()}>"Draw it"</button>
         <button class="small" on.click={from_code.compare()}>"Compare"</button>
       </div>
       <div role="status">
@@ -36,6 +37,14 @@ fn wording(answer: Answer) -> (Text, Text) {
   match answer {
     :refused(refusal) => refusals.wording(refusal)
     :no_code => ("The drawing has no code.", "Make room at the circled places, and compare again.")
+    :searching => ("Drawing…", "This can take a few seconds.")
+    :drawn(false) => ("Drawn.", "The picture has exactly this code.")
+    :drawn(true) => (
+      "Drawn, and the handedness was a choice.",
+      "A DT code can't tell a knot, or one part of a sum, from its mirror image. Crossing 1 was made positive.",
+    )
+    :no_layout => ("Found no clear layout.", "A curve does have this code, so you can still draw it by hand and compare.")
+    :no_worker => ("Couldn't start drawing.", "Part of the page didn't load. Check your connection, and try again.")
     :compared(verdict, is_dowker) => {
       (headline, detail) = verdict_wording(verdict)
       caveat = if is_dowker { " With a DT code, mirror images can't be told apart." } else { "" }
