@@ -1,3 +1,4 @@
+import site
 import widgets/toasts
 import widgets/tooltips
 import ./commands
@@ -11,6 +12,9 @@ import ./views/gallery { Gallery }
 import ./views/help { HelpButton }
 import ./views/notice { Notice }
 import ./views/paper { Paper }
+
+// As Wasm, the slowest layouts take half as long.
+const config = site.Config { wasm: ["site/src/layout/relaxing"] }
 
 // Nothing can go round the one function that keeps a drawing before it's overwritten.
 claim never uses Storage.set except [saving.store]

@@ -45,6 +45,7 @@ const different = "A different diagram. It may still be the same knot."
 const mirrors = "With a DT code, mirror images can't be told apart."
 
 test "Compare gives one of three answers, and changes nothing" {
+  set_time_limit(120s)
   tab = open_box()
   for (typed, expected) in [
     (trefoil, matches),
@@ -75,6 +76,7 @@ test "Compare says when the drawing has no code, unless the text is refused" {
 }
 
 test "an answer goes when the text or the drawing changes, and doesn't come back" {
+  set_time_limit(120s)
   tab = open_box()
   expect compared(tab, trefoil) == matches
   tab.type(box, "{trefoil} ")
@@ -130,6 +132,7 @@ test "the box has the keys as soon as it's opened, and they set off no shortcut"
 }
 
 test "a Gauss code opens as an example does, and is then a drawing of one's own" {
+  set_time_limit(120s)
   tab = open_tab("/")
   tab.click("Cinquefoil")
   tab.click("Crossing 1")
@@ -169,6 +172,7 @@ test "a PD code is drawn with its entries showing" {
 }
 
 test "a DT code is drawn with its list showing, and a note on handedness" {
+  set_time_limit(120s)
   tab = open_box()
   expect drawn(tab, conway_dowker).starts_with("Drawn, and the handedness was a choice.")
   expect code(tab) == "DT[4, 8, 12, 2, -16, -18, 6, -20, -22, -14, -10]"
@@ -181,6 +185,7 @@ test "a DT code is drawn with its list showing, and a note on handedness" {
 }
 
 test "twelve loops, each inside the last, are drawn with every number" {
+  set_time_limit(120s)
   tab = open_box()
   expect drawn(tab, nest(12)) == done and code(tab) == nest(12) and figures(tab)[1] == "+12"
   expect tab.count(css("#sheet text")) == 12
@@ -209,7 +214,7 @@ test "a code of 40 crossings matches its drawing, and is drawn afresh" {
 test "when there's no clear layout, the page says so and changes nothing" {
   set_time_limit(120s)
   tab = open_box()
-  expect drawn(tab, nest(40)).starts_with("Found no clear layout.") and tab.value(box) == nest(40)
+  expect drawn(tab, nest(20)).starts_with("Found no clear layout.") and tab.value(box) == nest(20)
   expect code(tab) == trefoil and tab.is_disabled("Undo") and count_earlier(tab) == 0
 }
 

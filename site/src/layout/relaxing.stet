@@ -20,7 +20,7 @@ const slack = 1.0
 
 // A chain with few beads unfolds sooner, so more are added along the way. This returns none if
 // the chain was too cramped for the arithmetic to tell its beads apart.
-pub fn relaxed(take chain: Chain) -> Chain? {
+export fn relaxed(take chain: Chain) -> Chain? {
   for round, steps in [200, 200, 400] {
     if round > 0 { chain.add_beads(link_length) }
     run(edit chain, steps)
