@@ -1,9 +1,11 @@
 import ../drawing/examples { Example }
 import ../drawing/export { Style, picture_in_svg }
 import ../drawing/link
-import ../knot/gauss { Code }
+import ../geometry/shapes
+import ../knot/gauss { Code, Symbol }
 import ../knot/given { conway_dowker, kinks, text_of }
 import ../knot/notations
+import ../knot/route { pairings, random_route, routes_with }
 
 fn drawn_from(text: Str) -> Diagram {
   diagram_for(given.read(text)) else panic("{text} wasn't drawn")
@@ -71,4 +73,69 @@ test "points whose curve has another code are turned down" {
   points = Example.trefoil.diagram().points
   expect through(points, given.read("O1+ U2+ O3+ U1+ O2+ U3+")) == Example.trefoil.diagram()
   expect through(points, given.read(each("O1- U2- O3- U1- O2- U3-", kinks(3), kinks(2)))) is none
+}
+
+test "every curve of up to 4 crossings is drawn, from each start and in each direction" {
+  set_time_limit(120s)
+  for route in routes_with(each(pairings(each(1..=4)))) {
+    text = text_of(route.symbols)
+    expect seen_in(drawn_from(text)) == text
+  }
+}
+
+test "a curve of up to 12 crossings is drawn, however many kinks it has" (seed: u32) {
+  set_time_limit(120s)
+  route = random_route(seed, 12 - seed % 3, kinks: 0.02 + 0.2 * F64(seed % 5))
+  text = text_of(route.symbols)
+  expect seen_in(drawn_from(text)) == text
+}
+
+// This has the least room of any that a search could find.
+test "twelve nested loops are drawn from any start" {
+  set_time_limit(120s)
+  (symbols, start) = (given.read(nest(12)).route.symbols, 3 * each(0..=4))
+  text = text_of(symbols[start..] + symbols[..start])
+  expect seen_in(drawn_from(text)) == text
+}
+
+test "no code of a real curve is refused, and each matches its drawing" (seed: u64) {
+  code = Code(Diagram(shapes.scattered(seed, 4 + Size(seed % 16))).crossings)
+  if not (0 < code.passes.size <= 80) { return }
+  for text in [code.text(), notations.dowker_text(code), notations.planar_text(code)] {
+    expect comparison.compare(given.read(text), code) is :matches
+  }
+}
+
+// The code of a curve through random points. `is_reduced` untwists each crossing that only joins
+// two parts, as a table of knots would.
+fn scribble(seed: u64, crossings: Size, is_reduced: Bool) -> Text {
+  var attempt = seed * 1_000_000
+  loop {
+    attempt += 1
+    points = shapes.scattered(attempt, 5 + Size(attempt % u64(4 + crossings / 2)))
+    all = Code(Diagram(points).crossings).symbols()
+    kept = all.filter(symbol => not (is_reduced and only_joins(symbol, all)))
+    if kept.size == 2 * crossings { return text_of(kept) }
+  }
+}
+
+fn only_joins(symbol: Symbol, all: [Symbol]) -> Bool {
+  numbers = all.map(it => it.number)
+  first = numbers.find(symbol.number) else panic("it's there")
+  last = numbers.find_last_where(it => it == symbol.number) else panic("it's there")
+  2 * Set.of(numbers[first..=last]).size == last - first + 1
+}
+
+// How many of the first `count` scribbles are drawn. README.md gives these for 200.
+fn successes(crossings: Size, is_reduced: Bool, count: Size) -> Int {
+  List.filled_by(count, seed => scribble(u64(seed), crossings, is_reduced)).count(text => {
+    drawn = diagram_for(given.read(text)) else return false
+    expect seen_in(drawn) == text
+    true
+  })
+}
+
+test "larger codes are drawn too" {
+  set_time_limit(120s)
+  expect successes(each(13, 20, 30, 40), each(true, false), 3) == 3
 }
