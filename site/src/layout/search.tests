@@ -2,7 +2,7 @@ import ../drawing/examples { Example }
 import ../drawing/export { Style, picture_in_svg }
 import ../drawing/link
 import ../geometry/shapes
-import ../knot/gauss { Code, Symbol }
+import ../knot/gauss { Code }
 import ../knot/given { conway_dowker, kinks, text_of }
 import ../knot/notations
 import ../knot/route { pairings, random_route, routes_with }
@@ -90,7 +90,7 @@ test "a curve of up to 12 crossings is drawn, however many kinks it has" (seed: 
   expect seen_in(drawn_from(text)) == text
 }
 
-// This has the least room of any that a search could find.
+// Deep nests have the least room of all.
 test "twelve nested loops are drawn from any start" {
   set_time_limit(120s)
   (symbols, start) = (given.read(nest(12)).route.symbols, 3 * each(0..=4))
@@ -106,36 +106,19 @@ test "no code of a real curve is refused, and each matches its drawing" (seed: u
   }
 }
 
-// The code of a curve through random points. `is_reduced` untwists each crossing that only joins
-// two parts, as a table of knots would.
-fn scribble(seed: u64, crossings: Size, is_reduced: Bool) -> Text {
+// The code of a curve through random points. README.md says how many of the first 200 were drawn.
+fn scribble(seed: u64, crossings: Size) -> Text {
   var attempt = seed * 1_000_000
   loop {
     attempt += 1
     points = shapes.scattered(attempt, 5 + Size(attempt % u64(4 + crossings / 2)))
-    all = Code(Diagram(points).crossings).symbols()
-    kept = all.filter(symbol => not (is_reduced and only_joins(symbol, all)))
-    if kept.size == 2 * crossings { return text_of(kept) }
+    code = Code(Diagram(points).crossings)
+    if code.passes.size == 2 * crossings { return code.text() }
   }
-}
-
-fn only_joins(symbol: Symbol, all: [Symbol]) -> Bool {
-  numbers = all.map(it => it.number)
-  first = numbers.find(symbol.number) else panic("it's there")
-  last = numbers.find_last_where(it => it == symbol.number) else panic("it's there")
-  2 * Set.of(numbers[first..=last]).size == last - first + 1
-}
-
-// How many of the first `count` scribbles are drawn. README.md gives these for 200.
-fn successes(crossings: Size, is_reduced: Bool, count: Size) -> Int {
-  List.filled_by(count, seed => scribble(u64(seed), crossings, is_reduced)).count(text => {
-    drawn = diagram_for(given.read(text)) else return false
-    expect seen_in(drawn) == text
-    true
-  })
 }
 
 test "larger codes are drawn too" {
   set_time_limit(120s)
-  expect successes(each(13, 20, 30, 40), each(true, false), 3) == 3
+  text = scribble(u64(each(0..6)), each(13, 20, 30, 40))
+  expect seen_in(drawn_from(text)) == text
 }
