@@ -31,6 +31,10 @@ view Editing() {
   <p>
     "Tab reaches each crossing and point. Enter flips a crossing, and the arrow keys move a point, finely with Shift."
   </p>
+  <p>
+    <strong>"From a code"</strong>
+    " draws a Gauss, DT or PD code, or compares one with your drawing."
+  </p>
 }
 
 view Terms() {
