@@ -38,6 +38,8 @@ pub fn Diagram.new(take points: List<Point>) -> Diagram {
 // `signed` has each crossing's number in travel order, with its sign. This returns none if there
 // isn't one for each crossing of the curve, or if one is zero or is there twice.
 pub fn Diagram.with_signed_numbers(take points: List<Point>, signed: [Int]) -> Diagram? {
+  claim if result is some(made) { made.points == points }
+
   plain = Diagram(points)
   if signed.size != plain.crossings.all.size { return none }
   var crossings = Crossings()
