@@ -1,6 +1,6 @@
 // Lets a chain spring into a smooth and roomy shape, without any bead crossing a link. Lengths have
 // their own unit here, and the shape is scaled to the sheet afterward. The numbers were tuned on
-// random codes, so after changing one, measure again as README.md says.
+// random codes, so after changing one, run the search that README.md gives.
 import ../geometry/vector { Vector }
 import ./chain { Chain }
 
@@ -82,7 +82,11 @@ fn advance(edit beads: [Vector], edit speeds: [Vector], loads: [Load]) -> F64 {
 
 fn bends_of(walk: [Int]) -> List<Joint> {
   List.filled_by(walk.size, i => {
-    Joint { before: walk[(i + walk.size - 1) % walk.size], bead: walk[i], after: walk[(i + 1) % walk.size] }
+    Joint {
+      before: walk[(i + walk.size - 1) % walk.size],
+      bead: walk[i],
+      after: walk[(i + 1) % walk.size],
+    }
   })
 }
 
@@ -118,7 +122,8 @@ fn near_pairs(beads: [Vector], bends: [Joint]) -> List<Pair> {
 
 // This grows without limit as a bead nears a link, and fades to nothing at `reach`.
 fn repel(edit loads: [Load], beads: [Vector], pair: Pair) {
-  (offset, link) = (beads[pair.bead].minus(beads[pair.from]), beads[pair.to].minus(beads[pair.from]))
+  (offset, link) =
+    (beads[pair.bead].minus(beads[pair.from]), beads[pair.to].minus(beads[pair.from]))
   share = (offset.dot(link) / link.dot(link)).clamp(0.0, 1.0)
   away = offset.minus(link.times(share))
   squared = away.dot(away)
@@ -165,7 +170,12 @@ fn Arms.new(beads: [Vector], joint: Joint) -> Arms {
   back = beads[joint.before].minus(beads[joint.bead])
   ahead = beads[joint.after].minus(beads[joint.bead])
   (back_length, ahead_length) = (back.length(), ahead.length())
-  Arms { back: back.times(1.0 / back_length), ahead: ahead.times(1.0 / ahead_length), back_length, ahead_length }
+  Arms {
+    back: back.times(1.0 / back_length),
+    ahead: ahead.times(1.0 / ahead_length),
+    back_length,
+    ahead_length,
+  }
 }
 
 fn straighten(edit loads: [Load], beads: [Vector], bend: Joint) {
@@ -181,7 +191,8 @@ fn straighten(edit loads: [Load], beads: [Vector], bend: Joint) {
   loads[bend.bead].add(arms.back.plus(arms.ahead), -stretch, 0.0)
 }
 
-// Forcing a right angle would put a wiggle in each strand, so this only opens a corner that's sharp.
+// Forcing a right angle would put a wiggle in each strand, so this only opens a corner that's
+// sharp.
 fn square(edit loads: [Load], beads: [Vector], corner: Joint) {
   arms = Arms(beads, corner)
   strength = squareness / (arms.back_length + arms.ahead_length)

@@ -43,8 +43,14 @@ fn wording(answer: Answer) -> (Text, Text) {
       "Drawn, and the handedness was a choice.",
       "A DT code can't tell a knot, or one part of a sum, from its mirror image. Crossing 1 was made positive.",
     )
-    :no_layout => ("Found no clear layout.", "A curve does have this code, so you can still draw it by hand and compare.")
-    :no_worker => ("Couldn't start drawing.", "Part of the page didn't load. Check your connection, and try again.")
+    :no_layout => (
+      "Found no clear layout.",
+      "A curve does have this code, so you can still draw it by hand and compare.",
+    )
+    :no_worker => (
+      "Couldn't start drawing.",
+      "Part of the page didn't load. Check your connection, and try again.",
+    )
     :compared(verdict, is_dowker) => {
       (headline, detail) = verdict_wording(verdict)
       caveat = if is_dowker { " With a DT code, mirror images can't be told apart." } else { "" }
@@ -54,7 +60,7 @@ fn wording(answer: Answer) -> (Text, Text) {
 }
 
 table verdict_wording(verdict: Verdict) -> (Text, Text) {
-  :matches => ("Matches.", "The drawing has this code.")
+  :matches      => ("Matches.", "The drawing has this code.")
   :same_diagram => ("Same diagram, written differently.", "Only the start, direction or numbering differs.")
-  :different => ("A different diagram.", "It may still be the same knot.")
+  :different    => ("A different diagram.", "It may still be the same knot.")
 }
