@@ -28,7 +28,7 @@ dt { color: var(--muted-foreground); font-size: 0.8rem }
   scrollbar-width: thin;
   background:
     linear-gradient(var(--paper), var(--paper)) bottom / 100% 0.8rem no-repeat local,
-    linear-gradient(transparent, var(--grid)) bottom / 100% 0.8rem no-repeat;
+    linear-gradient(transparent, var(--grid)) left 0 bottom 1px / 100% 0.7rem no-repeat;
 }
 
 .no-code h2 { color: var(--flaw) }
