@@ -1,0 +1,77 @@
+// The colors that a coloring is painted in. Blue, red and gold name its three parts, whatever is
+// chosen for them.
+import json { Json }
+import unicode
+import ../knot/coloring { Color }
+
+// Six hex digits, in capitals as TikZ needs them.
+pub type Hex = Text where it.size == 6 and it.bytes.all(digit => digit is '0'..='9' | 'A'..='F')
+
+// The files always have the light theme's colors.
+pub type Theme = light | dark
+
+pub table standard(color: Color, theme: Theme) -> Hex {
+  :blue | :light => "2470B8"
+  :blue | :dark  => "5BA4EA"
+  :red  | :light => "CF4436"
+  :red  | :dark  => "F0705F"
+  :gold | :light => "DFA012"
+  :gold | :dark  => "F3CB55"
+}
+
+pub type Refusal = empty | not_hex | taken(by: Color, theme: Theme)
+
+pub type Scheme { chosen: [Hex?; 3] }
+  // Arcs of different colors never come out the same, or the picture wouldn't be a coloring.
+  claim every theme in Theme.all {
+    every a in Color.all {
+      every b in Color.all {
+        a == b or painted(@chosen, a, theme) != painted(@chosen, b, theme)
+      }
+    }
+  }
+
+Scheme is Json
+
+fn painted(chosen: [Hex?; 3], color: Color, theme: Theme) -> Hex {
+  chosen[Int(color)] else standard(color, theme)
+}
+
+pub fn Scheme.new() -> Scheme { Scheme { chosen: [none, none, none] } }
+
+pub fn Scheme.hex(self, color: Color, theme: Theme = :light) -> Hex {
+  painted(@chosen, color, theme)
+}
+
+pub fn Scheme.choose(edit self, color: Color, hex: Hex) {
+  // A value is refused just when another color has it, in either theme.
+  claim fails == any other: Color {
+    other != color and any theme: Theme { (old self).hex(other, theme) == hex }
+  }
+
+  claim if fails { identical(self, old self) }
+
+  // Otherwise that color has exactly that value in both themes, and the others are as they were.
+  claim if succeeds {
+    every some_color: Color {
+      every theme: Theme {
+        @hex(some_color, theme)
+          == if some_color == color { hex } else { (old self).hex(some_color, theme) }
+      }
+    }
+  }
+
+  for other in Color.all {
+    for theme in Theme.all {
+      if other != color and @hex(other, theme) == hex { fail Refusal.taken(other, theme) }
+    }
+  }
+
+  @chosen[Int(color)] = hex
+}
+
+pub fn parse(typed: Str) -> Hex fails Refusal {
+  text = unicode.trim(typed)
+  if text.is_empty() { fail Refusal.empty }
+  Hex.of((text.strip_prefix("#") else text).upper_ascii()) else fail Refusal.not_hex
+}

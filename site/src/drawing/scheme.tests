@@ -1,0 +1,49 @@
+fn values(scheme: Scheme, theme: Theme) -> Text {
+  Color.all.map(color => scheme.hex(color, theme)).join(" ")
+}
+
+expect values(Scheme(), :light) == "2470B8 CF4436 DFA012"
+expect values(Scheme(), :dark) == "5BA4EA F0705F F3CB55"
+
+test "a value may be in either case, with or without #, and with spaces around it" {
+  expect parse(each("#7B3294", "7b3294", " 7b3294 ", "\t#7b3294\u{a0}")) == "7B3294"
+}
+
+test "any six hex digits are read as they were given" (bytes: [u8; 3]) {
+  digits = bytes.map(byte => Int(byte).hex(2)).join("")
+  expect parse(digits) == digits.upper_ascii() and parse("#{digits}") == digits.upper_ascii()
+}
+
+test "nothing else is a value" {
+  expect parse(each("", "  ")) fails Refusal.empty
+  for typed in [
+    "#", "#12345", "#00883G", "green", "#abc", "#7B3294FF", "##7B3294", "# 7B3294", "7B 3294",
+    "+12345", "0x1234", "7B3294#", "１２", "ﬀﬀﬀ",
+  ] {
+    expect parse(typed) fails Refusal.not_hex
+  }
+}
+
+test "a chosen color is the same in both themes, and leaves the others alone" {
+  var scheme = Scheme()
+  scheme.choose(:red, "008837")
+  expect values(scheme, :light) == "2470B8 008837 DFA012"
+  expect values(scheme, :dark) == "5BA4EA 008837 F3CB55"
+}
+
+test "a value that another color has in either theme is refused, until that one changes" {
+  var scheme = Scheme()
+  expect scheme.choose(:gold, "2470B8") fails Refusal.taken(:blue, :light)
+  expect scheme.choose(:gold, "5BA4EA") fails Refusal.taken(:blue, :dark)
+  scheme.choose(:blue, "2470B8")
+  scheme.choose(:gold, "5BA4EA")
+  expect values(scheme, :dark) == "2470B8 F0705F 5BA4EA"
+}
+
+test "a saved scheme is read back, unless it's damaged or has a color twice" {
+  expect json.try_decode<Scheme>(`{"chosen":[null,"008837",null]}`).map(it => values(it, :light))
+    == "2470B8 008837 DFA012"
+  for chosen in [`"008837","008837",null`, `null,"2470B8",null`, `null,"red",null`, `null`] {
+    expect json.try_decode<Scheme>("\{\"chosen\":[{chosen}]}") is none
+  }
+}
