@@ -3,6 +3,7 @@ import browser
 import widgets/toasts
 import ./drawing/export { Style }
 import ./drawing/link
+import ./drawing/scheme { Scheme }
 import ./editor
 
 pub action copy_text(text: Text, what: Text) {
@@ -21,9 +22,11 @@ pub fn copy_link() {
 }
 
 pub fn copy_tikz(style: Style) {
-  copy_text(export.tikz(editor.diagram, style), "TikZ picture")
+  copy_text(export.tikz(editor.diagram, style, Scheme()), "TikZ picture")
 }
 
 pub fn download_svg(style: Style) {
-  Files.download(Files.from_bytes("knot.svg", "image/svg+xml", export.svg(editor.diagram, style)))
+  Files.download(
+    Files.from_bytes("knot.svg", "image/svg+xml", export.svg(editor.diagram, style, Scheme()))
+  )
 }

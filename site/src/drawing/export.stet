@@ -7,16 +7,12 @@ import ../knot/notations
 import ./diagram { Diagram }
 import ./figure { Figure, rope_width, svg_points }
 import ./reading { Reading }
+import ./scheme { Hex, Scheme }
 
 // An annotated figure has the crossings' numbers, the start and the arrow.
 pub data Style { is_colored: Bool = true, is_annotated: Bool = true }
 
-table hex(color: Color?) -> Str {
-  some(:blue) => "2470B8"
-  some(:red)  => "CF4436"
-  some(:gold) => "DFA012"
-  none        => "000000"
-}
+fn hex(color: Color?, scheme: Scheme) -> Hex { scheme.hex(color else return "000000") }
 
 fn styled(diagram: Diagram, style: Style) -> Figure {
   Figure(diagram, if style.is_colored { Reading(diagram).coloring } else { none })
@@ -28,11 +24,11 @@ fn codes(diagram: Diagram) -> List<Text> {
   ["Gauss code: {code.text()}", notations.planar_text(code), "Writhe: {diagram.crossings.writhe()}"]
 }
 
-pub fn svg(diagram: Diagram, style: Style) -> Text {
+pub fn svg(diagram: Diagram, style: Style, scheme: Scheme) -> Text {
   figure = styled(diagram, style)
   var arcs = List<Html>()
   for arc in figure.arcs {
-    arcs.push("<polyline stroke='#{hex(arc.color)}' points='{svg_points(arc.spots)}'/>\n")
+    arcs.push("<polyline stroke='#{hex(arc.color, scheme)}' points='{svg_points(arc.spots)}'/>\n")
   }
 
   marks = if style.is_annotated { svg_annotations(figure) } else { [] }
@@ -75,14 +71,14 @@ fn view_box(figure: Figure) -> Text {
 }
 
 // One unit of the sheet is a tenth of a millimeter.
-pub fn tikz(diagram: Diagram, style: Style) -> Text {
+pub fn tikz(diagram: Diagram, style: Style, scheme: Scheme) -> Text {
   figure = styled(diagram, style)
   var lines = codes(diagram).map(line => "% {line}")
   lines.push(
     `\begin{tikzpicture}[x=0.1mm, y=-0.1mm, line width=0.6mm, line cap=round, line join=round]`
   )
   for arc in figure.arcs {
-    lines.push("  \\definecolor\{strand}\{HTML}\{{hex(arc.color)}}")
+    lines.push("  \\definecolor\{strand}\{HTML}\{{hex(arc.color, scheme)}}")
     lines.push("  \\draw[strand] {tikz_path(arc.spots)};")
   }
 

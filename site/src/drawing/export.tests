@@ -1,3 +1,5 @@
+import codec
+import sha256
 import ../geometry/shapes
 import ../geometry/sheet { Point }
 import ../screen { link_a, link_b }
@@ -7,17 +9,17 @@ import ./link
 import ./picture { Picture, Spot, Stroke, spots_in }
 import ./reshape
 
-expect svg(Example.unknot.diagram(), Style {}).contains(`viewBox="180 60 540 540"`)
+expect svg(Example.unknot.diagram(), Style {}, Scheme()).contains(`viewBox="180 60 540 540"`)
 
 test "a drawing with a tangency is exported with no code" {
   tangent = Diagram(shapes.waist(0))
-  for file in [svg(tangent, Style {}), tikz(tangent, Style {})] {
+  for file in [svg(tangent, Style {}, Scheme()), tikz(tangent, Style {}, Scheme())] {
     expect file.contains("has no code") and not file.contains("Gauss") and not file.contains("PD[")
   }
 }
 
 test "TikZ has the codes, then a color and a path for each arc, and then the marks" {
-  text = tikz(Example.trefoil.diagram(), Style {})
+  text = tikz(Example.trefoil.diagram(), Style {}, Scheme())
   lines = text.lines()
   expect lines[0] == "% Gauss code: O1+ U2+ O3+ U1+ O2+ U3+" and lines[2] == "% Writhe: 3"
   expect lines[4] == `  \definecolor{strand}{HTML}{CF4436}`
@@ -82,7 +84,7 @@ fn as_printed(take text: Text, diagram: Diagram) -> Text {
 
 fn expect_true_files(diagram: Diagram) {
   is_colorable = Reading(diagram).is_colorable() else return
-  (as_svg, as_tikz) = (svg(diagram, Style {}), tikz(diagram, Style {}))
+  (as_svg, as_tikz) = (svg(diagram, Style {}, Scheme()), tikz(diagram, Style {}, Scheme()))
   seen = picture_in_svg(as_svg).findings()
   expect picture_in_tikz(as_tikz).findings() == seen
   expect seen.color_count == if is_colorable { 3 } else { 1 }
@@ -94,6 +96,31 @@ fn expect_true_files(diagram: Diagram) {
 
 test "an example's files carry the codes that a reader finds in their pictures" {
   expect_true_files(each(Example.all).diagram())
+}
+
+// These were taken from the files that the page wrote before colors could be chosen.
+test "with no colors chosen, the files are byte for byte as they always were" {
+  trefoil = Example.trefoil.diagram()
+  expect fingerprint(svg(trefoil, Style {}, Scheme())) == "1ba288f4849b907f"
+  expect fingerprint(tikz(trefoil, Style {}, Scheme())) == "111f61e2b189052c"
+}
+
+pub fn fingerprint(file: Str) -> Text { codec.hex(sha256.sha256(file)[..8]) }
+
+test "a scheme replaces just the three values in a file, even with each other" {
+  var scheme = Scheme()
+  for (color, value) in [(Color.red, "008837"), (:blue, "CF4436"), (:gold, "000000")] {
+    scheme.choose(color, value)
+  }
+
+  (diagram, style) = (each(Example.all).diagram(), Style { is_colored: each(true, false) })
+  for (usual, chosen) in [
+    (svg(diagram, style, Scheme()), svg(diagram, style, scheme)),
+    (tikz(diagram, style, Scheme()), tikz(diagram, style, scheme)),
+  ] {
+    expect chosen
+      == usual.replace("CF4436", "008837").replace("2470B8", "CF4436").replace("DFA012", "000000")
+  }
 }
 
 test "any drawing's files carry the codes that a reader finds in their pictures" (
@@ -128,7 +155,10 @@ test "a number isn't far out between two crossings" {
 }
 
 fn expect_uncovered(diagram: Diagram) {
-  for seen in [picture_in_svg(svg(diagram, Style {})), picture_in_tikz(tikz(diagram, Style {}))] {
+  for seen in [
+    picture_in_svg(svg(diagram, Style {}, Scheme())),
+    picture_in_tikz(tikz(diagram, Style {}, Scheme())),
+  ] {
     for (_, spot) in seen.numbers {
       for crossing in diagram.crossings.all {
         expect crossing.meeting.spot().distance(Vector(spot.x, spot.y)) > 12.0
@@ -150,7 +180,7 @@ test "no number in a file covers a crossing that's hemmed in" {
 test "a number that has no room is left off both pictures, but stays in their codes" {
   diagram = Diagram(shapes.scattered(26221, 9))
   expect_readable(diagram.points, [])
-  (as_svg, as_tikz) = (svg(diagram, Style {}), tikz(diagram, Style {}))
+  (as_svg, as_tikz) = (svg(diagram, Style {}, Scheme()), tikz(diagram, Style {}, Scheme()))
   for (file, seen) in [(as_svg, picture_in_svg(as_svg)), (as_tikz, picture_in_tikz(as_tikz))] {
     expect seen.numbers.map(number => number.0).join("") == "1234567"
     expect file.contains("O8+") and file.contains("U8+")

@@ -1,6 +1,7 @@
 import ../drawing/examples { Example }
 import ../drawing/export { Style, picture_in_svg }
 import ../drawing/link
+import ../drawing/scheme { Scheme }
 import ../geometry/shapes
 import ../knot/gauss { Code }
 import ../knot/given { conway_dowker, kinks, text_of }
@@ -12,7 +13,9 @@ fn drawn_from(text: Str) -> Diagram {
 }
 
 // The Gauss code that someone would read off the ink, with each number printed.
-fn seen_in(drawn: Diagram) -> Text { picture_in_svg(export.svg(drawn, Style {})).findings().gauss }
+fn seen_in(drawn: Diagram) -> Text {
+  picture_in_svg(export.svg(drawn, Style {}, Scheme())).findings().gauss
+}
 
 // "O1+ O2+" and so on, and then back down to "U1+". Each loop lies inside the one before.
 pub fn nest(count: Size) -> Text {
