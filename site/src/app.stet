@@ -3,6 +3,7 @@ import widgets/toasts
 import widgets/tooltips
 import ./commands
 import ./editor
+import ./painting
 import ./saving
 import ./views/share_menu { ShareMenu }
 import ./views/toolbar { Toolbar }
@@ -20,7 +21,17 @@ const config = site.Config { wasm: ["site/src/layout/relaxing"] }
 claim never uses Storage.set except [saving.store]
 
 view Page() {
-  <div class="app" class.holding={editor.is_dragging} on.keydown={commands.press(event)}>
+  <div
+    class="app"
+    class.holding={editor.is_dragging}
+    style.--blue-light="{painting.paint(:blue, :light)}"
+    style.--blue-dark="{painting.paint(:blue, :dark)}"
+    style.--red-light="{painting.paint(:red, :light)}"
+    style.--red-dark="{painting.paint(:red, :dark)}"
+    style.--gold-light="{painting.paint(:gold, :light)}"
+    style.--gold-dark="{painting.paint(:gold, :dark)}"
+    on.keydown={commands.press(event)}
+  >
     <header>
       <img src="/icon.svg" alt="" width="36" height="36"/>
       <h1>"Knot Diagram Sketcher"</h1>

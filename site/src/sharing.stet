@@ -3,8 +3,8 @@ import browser
 import widgets/toasts
 import ./drawing/export { Style }
 import ./drawing/link
-import ./drawing/scheme { Scheme }
 import ./editor
+import ./painting
 
 pub action copy_text(text: Text, what: Text) {
   queue if running
@@ -22,11 +22,15 @@ pub fn copy_link() {
 }
 
 pub fn copy_tikz(style: Style) {
-  copy_text(export.tikz(editor.diagram, style, Scheme()), "TikZ picture")
+  copy_text(export.tikz(editor.diagram, style, painting.scheme), "TikZ picture")
 }
 
 pub fn download_svg(style: Style) {
   Files.download(
-    Files.from_bytes("knot.svg", "image/svg+xml", export.svg(editor.diagram, style, Scheme()))
+    Files.from_bytes(
+      "knot.svg",
+      "image/svg+xml",
+      export.svg(editor.diagram, style, painting.scheme),
+    )
   )
 }

@@ -51,7 +51,7 @@ pub fn picture_in_svg(file: Str) -> Picture {
   seen
 }
 
-fn picture_in_tikz(file: Str) -> Picture {
+pub fn picture_in_tikz(file: Str) -> Picture {
   var seen = Picture {}, color = ""
   for line in file.lines() {
     spots = line.split('(').list()[1..].flat_map(part => spots_in(part.cut(')').0))

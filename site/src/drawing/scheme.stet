@@ -31,7 +31,7 @@ pub type Scheme { chosen: [Hex?; 3] }
     }
   }
 
-Scheme is Json
+pub Scheme is Json
 
 fn painted(chosen: [Hex?; 3], color: Color, theme: Theme) -> Hex {
   chosen[Int(color)] else standard(color, theme)
@@ -41,6 +41,11 @@ pub fn Scheme.new() -> Scheme { Scheme { chosen: [none, none, none] } }
 
 pub fn Scheme.hex(self, color: Color, theme: Theme = :light) -> Hex {
   painted(@chosen, color, theme)
+}
+
+// What a screen reader calls it.
+pub fn Scheme.name(self, color: Color) -> Text {
+  if @hex(color) == standard(color, :light) { color.name } else { "#{@hex(color)}" }
 }
 
 pub fn Scheme.choose(edit self, color: Color, hex: Hex) {

@@ -1,6 +1,7 @@
 import extra/data_table { column }
 import ../editor
 import ../knot/gauss { Code, Visits }
+import ../painting
 
 pub view CrossingList(code: Code) {
   // The rows are in travel order, so they can't be sorted.
@@ -57,7 +58,11 @@ view Cell(visits: Visits, field: Text) {
 view Swatches(visits: Visits) {
   if editor.reading.coloring is some(coloring) {
     colors = coloring.around(visits)
-    <span class="swatches" role="img" aria-label={colors.map(color => color.name).join(", ")}>
+    <span
+      class="swatches"
+      role="img"
+      aria-label={colors.map(color => painting.scheme.name(color)).join(", ")}
+    >
       for index, color in colors key index { <span class={color.name}></span> }
     </span>
   } else {
