@@ -17,8 +17,9 @@ import ./views/paper { Paper }
 // As Wasm, the slowest layouts take half as long.
 const config = site.Config { wasm: ["site/src/layout/relaxing"] }
 
-// Nothing can go round the one function that keeps a drawing before it's overwritten.
-claim never uses Storage.set except [saving.store]
+// Nothing can go round the one function that keeps a drawing before it's overwritten. The one
+// that saves the colors claims to write over no drawing.
+claim never uses Storage.set except [saving.store, painting.store]
 
 view Page() {
   <div

@@ -1,11 +1,13 @@
 import test_tabs { BrowserTab, css, open_blank_tab, open_tab }
-import ./drawing/export { picture_in_svg, picture_in_tikz }
+import ./drawing/export { fingerprint, picture_in_svg, picture_in_tikz }
 import ./drawing/picture { Stroke, spots_in }
+import ./screen { code, count_earlier, figures, headline, plain_hint }
 
 with test_tabs
 
 const today: List<Text> = ["#2470B8", "#CF4436", "#DFA012"]
 const mine: List<Text> = ["#7B3294", "#008837", "#E66101"]
+const fields: List<Text> = ["First color", "Second color", "Third color"]
 
 // The value that the style sheet is given for a class. A test can't read the pixels.
 fn paint_for(tab: BrowserTab, class: Str, theme: Str = "light") -> Text {
@@ -63,4 +65,124 @@ test "saved colors that are damaged, or have one value twice, give way to blue, 
   tab = open_with_saved(each("nonsense", `{"chosen":["CF4436",null,null]}`))
   expect paints(tab) == today and paints(tab, theme: "dark") == ["#5BA4EA", "#F0705F", "#F3CB55"]
   expect spoken(tab, 1) == "blue, red, gold"
+}
+
+fn values(tab: BrowserTab) -> List<Text> { fields.map(field => tab.value(field)) }
+
+fn refusal(tab: BrowserTab) -> Text { tab.texts(css("#colors-note [role=status]")).join("") }
+
+fn enter(tab: BrowserTab, field: Str, text: Str) {
+  tab.type(field, text)
+  tab.press("enter")
+}
+
+fn set_mine(tab: BrowserTab) {
+  for index, field in fields { enter(tab, field, mine[index]) }
+}
+
+test "a typed value changes one color on Enter, and sets off no shortcut" {
+  tab = open_tab("/")
+  address = tab.address()
+  expect values(tab) == today
+  tab.type("First color", "dammars")
+  tab.type("First color", " 7b3294 ")
+  expect paints(tab) == today
+  tab.press("enter")
+  expect values(tab) == ["#7B3294", "#CF4436", "#DFA012"] and paints(tab) == values(tab)
+  expect paints(tab, theme: "dark") == ["#7B3294", "#F0705F", "#F3CB55"]
+  expect spoken(tab, 1) == "#7B3294, red, gold"
+  expect code(tab) == "O1+ U2+ O3+ U1+ O2+ U3+" and tab.address() == address
+  expect tab.is_disabled("Undo") and headline(tab) == plain_hint and count_earlier(tab) == 0
+}
+
+test "my scheme is on the square knot, in its list and in its files" {
+  set_time_limit(120s)
+  tab = open_tab("/")
+  set_mine(tab)
+  tab.click("Square knot")
+  expect_my_arcs(tab, [4, 1, 1])
+  for row in 1..=6 {
+    dots = [1, 2, 3].map(dot => {
+      tab.attribute(css("tbody tr:nth-of-type({row}) .swatches :nth-child({dot})"), "class") else ""
+    })
+
+    expect spoken(tab, row) == dots.map(class => "#{paint_for(tab, class)}").join(", ")
+  }
+}
+
+test "my scheme outlasts a reload, and a link doesn't carry it" {
+  set_time_limit(120s)
+  (tab, fresh) = (open_tab("/"), open_tab("/", browser: "fresh"))
+  set_mine(tab)
+  tab.reload()
+  for opening in [tab, fresh] {
+    for step in ["Endless knot", "Share", "Copy a link"] { opening.click(step) }
+  }
+
+  // The test gives each browser its own host.
+  for opening in [tab, fresh] {
+    expect opening.copied()?.ends_with(".test{fresh.address()}") == true
+  }
+
+  expect_my_arcs(tab, [3, 2, 2])
+  expect values(tab) == mine and paints(open_tab(tab.address(), browser: "colleague")) == today
+}
+
+test "choosing colors clears no warning, and is no step for Undo" {
+  set_time_limit(120s)
+  tab = open_tab("/")
+  for step in ["Cinquefoil", "Flip 1"] { tab.click(step) }
+  before = (tab.address(), code(tab), figures(tab), tab.texts(css(".facts dd")))
+  set_mine(tab)
+  expect (tab.address(), code(tab), figures(tab), tab.texts(css(".facts dd"))) == before
+  expect headline(tab) == "Now three-colorable."
+  expect_my_arcs(tab, [2, 2, 1])
+  tab.click("Undo")
+  expect figures(tab)[2] == "No" and values(tab) == mine
+  tab.click("Redo")
+  expect_my_arcs(tab, [2, 2, 1])
+}
+
+// The fingerprints are of the files that the page wrote before colors could be chosen.
+test "a drawing with no coloring, or a file without it, has none of my colors" {
+  tab = open_tab("/")
+  set_mine(tab)
+  tab.click("Figure-eight")
+  expect screen.colors(tab) == [0, 0, 0] and tab.count(css(".rope polyline")) == 4
+  expect files(tab).map(file => fingerprint(file)) == ["bb2bbff4f0c9dfce", "27c86645619700dd"]
+  for step in ["Trefoil", "Share", "Export the coloring"] { tab.click(step) }
+  tab.press("escape")
+  expect files(tab).map(file => fingerprint(file)) == ["b8affbf32d972321", "6bba8044f1e62e34"]
+}
+
+test "a value that can't be used is refused with a reason, and no color changes" {
+  tab = open_tab("/")
+  not_hex = "A value is six hex digits, 0 to 9 or A to F, as in #7B3294."
+  for (text, reason) in [
+    ("#12345", not_hex),
+    ("#00883G", not_hex),
+    ("green", not_hex),
+    ("", "The field is empty. Give six hex digits, as in #7B3294."),
+    ("2470b8", "That's the first color, and all three have to differ."),
+    ("#F3CB55", "That's the third color in the dark theme, and all three have to differ."),
+  ] {
+    enter(tab, "Second color", text)
+    expect refusal(tab) == "Second color is still #CF4436. {reason}" and paints(tab) == today
+    expect fields.map(field => tab.attribute(field, "aria-invalid") == "true")
+      == [false, true, false]
+  }
+
+  tab.reload()
+  expect values(tab) == today and paints(tab) == today and refusal(tab) == ""
+}
+
+test "Reset colors brings back blue, red and gold, and their files" {
+  tab = open_tab("/")
+  set_mine(tab)
+  tab.type("Third color", each("123456", "green"))
+  tab.click("Reset colors")
+  expect values(tab) == today and refusal(tab) == ""
+  tab.reload()
+  expect values(tab) == today and paints(tab, theme: "dark") == ["#5BA4EA", "#F0705F", "#F3CB55"]
+  expect files(tab).map(file => fingerprint(file)) == ["1ba288f4849b907f", "111f61e2b189052c"]
 }

@@ -31,7 +31,7 @@ pub type Scheme { chosen: [Hex?; 3] }
     }
   }
 
-pub Scheme is Json
+pub Scheme is Json { is_saved = true }
 
 fn painted(chosen: [Hex?; 3], color: Color, theme: Theme) -> Hex {
   chosen[Int(color)] else standard(color, theme)

@@ -5,6 +5,7 @@ import ../knot/gauss { Code }
 import ../knot/jones
 import ./code_box { CodeBox }
 import ./codes { Codes }
+import ./color_fields { ColorFields }
 import ./crossing_list { CrossingList }
 
 pub view Readout() {
@@ -18,6 +19,7 @@ pub view Readout() {
     } else {
       <NoCode/>
     }
+    <ColorFields/>
   </div>
 }
 
