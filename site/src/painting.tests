@@ -186,3 +186,90 @@ test "Reset colors brings back blue, red and gold, and their files" {
   expect values(tab) == today and paints(tab, theme: "dark") == ["#5BA4EA", "#F0705F", "#F3CB55"]
   expect files(tab).map(file => fingerprint(file)) == ["1ba288f4849b907f", "111f61e2b189052c"]
 }
+
+test "a value takes effect however its field is left" {
+  tab = open_tab("/")
+  tab.type("First color", "7b3294")
+  tab.press("tab")
+  expect tab.is_focused("Second color") and tab.value("First color") == "#7B3294"
+  tab.type("Second color", "008837")
+  screen.drag(tab, [(60, 60)])
+  expect paints(tab) == ["#7B3294", "#008837", "#DFA012"]
+  tab.type("Third color", "e66101")
+  expect files(tab).all(file => file.contains("E66101")) and values(tab) == mine
+}
+
+test "passing through the fields by keyboard chooses nothing, and reaches Reset colors" {
+  tab = open_tab("/")
+  enter(tab, "First color", "7b3294")
+  for key in ["tab", "enter", "tab", "tab"] { tab.press(key) }
+  expect paints(tab, theme: "dark") == ["#7B3294", "#F0705F", "#F3CB55"]
+  expect tab.is_focused("Reset colors")
+  tab.press("enter")
+  expect values(tab) == today
+}
+
+test "refused text stays to be mended, until another field is typed in" {
+  tab = open_tab("/")
+  tab.type("Second color", "00883")
+  tab.press("tab")
+  expect tab.value("Second color") == "00883" and refusal(tab).starts_with("Second color is still")
+  enter(tab, "Third color", "e66101")
+  expect values(tab) == ["#2470B8", "#CF4436", "#E66101"] and refusal(tab) == ""
+}
+
+test "keys that edit a field's text leave the drawing alone" {
+  tab = open_tab("/")
+  for step in ["Flip 1", "Flip 2", "Undo"] { tab.click(step) }
+  tab.focus("Point 2")
+  address = tab.address()
+  tab.type("First color", "dad")
+  for key in ["left", "backspace", "delete", "control+z", "control+shift+z"] {
+    tab.press(key)
+    expect tab.address() == address
+  }
+}
+
+test "two tabs share the colors, and neither undoes or repeats the other's choice" {
+  (tab, other) = (open_tab("/"), open_tab("/"))
+  tab.type("First color", "7b3294")
+  enter(other, "Second color", "008837")
+  expect values(tab) == ["7b3294", "#008837", "#DFA012"]
+  tab.press("enter")
+  expect paints(other) == ["#7B3294", "#008837", "#DFA012"]
+
+  tab.store(:local, "colors", `{"chosen":["7B3294","008837","E66101"]}`, is_heard: false)
+  enter(tab, "First color", "e66101")
+  expect refusal(tab).contains("That's the third color") and paints(tab) == mine
+  other.click("Reset colors")
+  expect values(other) == today and paints(tab) == today
+}
+
+test "while storage is full the colors are still used, and the page says that they weren't saved" {
+  tab = open_tab("/")
+  tab.set_storage_full(true)
+  set_mine(tab)
+  expect paints(tab) == mine and tab.has_text(css(".toasts"), "wouldn't save the colors")
+  tab.set_storage_full(false)
+  enter(tab, "Third color", "e66101")
+  tab.reload()
+  expect paints(tab) == mine
+}
+
+test "on a phone the fields fit, and a refusal moves none of them" {
+  tab = open_blank_tab()
+  tab.add_touch_screen()
+  tab.resize(each(320, 360), 740)
+  tab.visit("/")
+  tab.tap("First color")
+  height = tab.bounding_box(css(".color-fields")).height
+  for text in ["", "green", "f3cb55", "7b3294"] {
+    enter(tab, "First color", text)
+    expect tab.bounding_box(css(".color-fields")).height == height
+  }
+
+  expect paints(tab)[0] == "#7B3294" and not tab.overflows_horizontally(css(".color-fields"))
+  expect not fields.any(field => tab.overflows_horizontally(field))
+  tab.tap("Reset colors")
+  expect paints(tab) == today
+}
