@@ -35,6 +35,10 @@ view Editing() {
     <strong>"From a code"</strong>
     " draws a Gauss, DT or PD code, or compares one with your drawing."
   </p>
+  <p>
+    <strong>"Colors"</strong>
+    ", below the list of crossings, puts your own three on the page and in the SVG and TikZ pictures."
+  </p>
 }
 
 view Terms() {
