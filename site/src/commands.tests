@@ -1,5 +1,5 @@
 import test_tabs { BrowserTab, css, open_tab, wait }
-import ./screen { code, drag, figures, headline, move_to, plain_hint, point, pull }
+import ./screen { code, drag, figures, headline, move_to, plain_hint, point, pull, too_close }
 
 with test_tabs
 
@@ -163,4 +163,39 @@ test "a point that was clicked can be removed from the menu" {
   drag(tab, [(552, 427)])
   choose(tab, "Remove this point")
   expect tab.count(css(".handle")) == 8 and point(tab, 2) == "284,596"
+}
+
+test "holding I adds one point, as one step for Undo" {
+  tab = open_tab("/")
+  drag(tab, [(284, 596)])
+  tab.key_down("i")
+  for _ in 0..90 {
+    tab.key_repeat("i")
+    expect tab.count(css(".handle")) == 10
+  }
+
+  tab.key_up("i")
+  expect point(tab, 4) == "189,518" and code(tab) == trefoil
+  tab.click("Undo")
+  expect tab.count(css(".handle")) == 9 and tab.is_disabled("Undo")
+}
+
+test "a point that would lie within 5 units of its neighbor is refused, by key or menu" {
+  tab = open_tab("/")
+  before = tab.address()
+  drag(tab, [(284, 596)])
+  for _ in 0..5 { tab.press("i") }
+  expect [4, 5, 6, 7, 8].map(number => point(tab, number))
+    == ["189,518", "167,459", "165,428", "166,412", "168,404"]
+
+  crowded = tab.address()
+  for attempt in 0..7 {
+    if attempt < 6 { tab.press("i") } else { choose(tab, "Add a point after this one") }
+    expect tab.address() == crowded and tab.is_visible(too_close)
+    tab.click("Dismiss")
+  }
+
+  expect tab.count(css(".handle")) == 14 and code(tab) == trefoil
+  for _ in 0..5 { tab.click("Undo") }
+  expect tab.address() == before and tab.is_disabled("Undo")
 }

@@ -1,5 +1,5 @@
 import test_tabs { css, open_tab, wait }
-import ./screen { code, colors, drag, figures, headline, move_to, point, pull }
+import ./screen { code, colors, drag, figures, headline, move_to, point, pull, too_close }
 
 with test_tabs
 
@@ -126,4 +126,19 @@ test "a drawing that starts on a crossing has no code until it starts elsewhere"
   expect code(tab) is none and headline(tab) == "Unclear start." and tab.count(css(".flaw")) == 1
   if each(true, false) { drag(tab, [(450, 330), (450, 315)]) } else { tab.press_in("Point 2", "h") }
   expect code(tab) == "U1+ O1+" and tab.count(css(".start.covering")) == 0
+}
+
+// This spot is just out of reach of the point at (450, 250), and the rope's nearest place is not.
+test "neither a drag nor a double click adds a point within 5 units of another" {
+  tab = open_tab("/")
+  for step in ["Flip 1", "Flip 1", "Undo"] { tab.click(step) }
+  before = tab.address()
+  if each(true, false) {
+    drag(tab, [(454, 268), (454, 300)])
+  } else {
+    for _ in 0..2 { drag(tab, [(454, 268)]) }
+  }
+
+  expect tab.address() == before and tab.is_visible(too_close)
+  expect headline(tab) == "No longer three-colorable." and tab.is_enabled("Redo")
 }

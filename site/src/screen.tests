@@ -16,6 +16,8 @@ pub fn headline(tab: BrowserTab) -> Text { tab.texts(css(".notice strong")).join
 
 pub const plain_hint = "Drag the rope, or one of its points."
 
+pub const too_close = "No point was added, since it would lie within 5 units of its neighbor."
+
 // Where a control point is drawn, as in "450,75". Points are numbered from 1.
 pub fn point(tab: BrowserTab, number: Int) -> Text {
   ["cx", "cy"].filter_map(name => tab.attribute("Point {number}", name)).join(",")
