@@ -199,3 +199,36 @@ test "a point that would lie within 5 units of its neighbor is refused, by key o
   for _ in 0..5 { tab.click("Undo") }
   expect tab.address() == before and tab.is_disabled("Undo")
 }
+
+// Holding Undo or Redo is the way to go many steps, and the other three only switch a setting.
+test "any key that edits does the same when it's held as when it's pressed once" {
+  set_time_limit(120s)
+  (pressed, held) = (open_tab("/"), open_tab("/", browser: "other"))
+  edits = Command.all.filter(it => it is not :undo | :redo | :draw | :switch_side | :solid)
+  on_point = (edits.map(command => command.keys) + ["backspace"]).map(key => ("Point 3", key))
+  elsewhere = [("Crossing 1", "enter"), ("Crossing 1", "space"), ("Flip 1", "enter")]
+  for (target, key) in on_point + elsewhere {
+    for tab in [pressed, held] {
+      tab.click("Trefoil")
+      tab.focus(target)
+      tab.key_down(key)
+    }
+
+    for _ in 0..3 { held.key_repeat(key) }
+    for tab in [pressed, held] { tab.key_up(key) }
+    expect (key, held.screen()) == (key, pressed.screen())
+    for tab in [pressed, held] { tab.press("ctrl+z") }
+    expect (key, held.screen()) == (key, pressed.screen())
+  }
+}
+
+test "Undo and Redo go on while their keys are held" {
+  tab = open_tab("/")
+  for step in ["Flip 1", "Flip 2", "Flip 3"] { tab.click(step) }
+  for (modifier, last) in [("control", "Undo"), ("shift", "Redo")] {
+    for key in [modifier, "z"] { tab.key_down(key) }
+    for _ in 0..2 { tab.key_repeat("z") }
+    tab.key_up("z")
+    expect tab.is_disabled(last)
+  }
+}

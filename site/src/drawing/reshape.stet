@@ -41,8 +41,19 @@ pub fn index_for(diagram: Diagram, place: Place) -> Int {
   place.parameter.to_int_clamped(0, diagram.points.size - 1) + 1
 }
 
+// The point is more than 5 units from the one before it, and from the one after.
+spec fn stands_clear(points: [Point], index: Int) -> Bool {
+  every neighbor in [points[index - 1], points[(index + 1) % points.size]] {
+    (across, down) = (neighbor.x - points[index].x, neighbor.y - points[index].y)
+    across * across + down * down > 5 * 5
+  }
+}
+
 pub fn insert_point(diagram: Diagram, place: Place, rope: Rope) -> Outcome {
   require diagram.points.size < most_points
+
+  // Added points never pile up, which would make crossings that are too small to see.
+  claim result.is_blocked or stands_clear(result.diagram.points, index_for(diagram, place))
 
   index = index_for(diagram, place)
   var points = diagram.points
