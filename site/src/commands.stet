@@ -28,8 +28,12 @@ var listener = shortcuts.Listener()
 pub fn press(event: KeyEvent) {
   // The key that a Mac calls Delete is Backspace.
   backspace = shortcuts.Command { id: Command.remove_point, label: "", keys: "backspace" }
-  if @listener.press(event, @all_shortcuts + [backspace]) is some(command) { run(command) }
+  command = @listener.press(event, @all_shortcuts + [backspace]) else return
+  if not event.repeat or repeats(command) { run(command) }
 }
+
+// A key that's held down makes one edit, however often it repeats.
+fn repeats(command: Command) -> Bool { command is :undo | :redo | :draw | :switch_side | :solid }
 
 pub fn is_enabled(command: Command) -> Bool {
   match command {

@@ -67,16 +67,22 @@ pub fn select(index: Int?) { @selected = index }
 pub fn highlight(number: Int?) { @highlighted = number }
 
 pub fn add_point(place: Place) {
-  if not has_room_for_point() { return }
   index = reshape.index_for(@diagram, place)
-  apply(reshape.insert_point(@diagram, place, @rope))
+  apply(with_point_at(place) else return)
   if not @draft.is_blocked { @selected = index }
 }
 
-fn has_room_for_point() -> Bool {
-  if @diagram.points.size < most_points { return true }
-  toasts.show("A curve can't have more than {most_points} points.")
-  false
+// If there can't be a point there, this says why.
+fn with_point_at(place: Place) -> Outcome? {
+  reshape.insert_point(@diagram, place, @rope) catch refusal {
+    toasts.show(match refusal {
+      :too_many => "A curve can't have more than {most_points} points."
+      :crowded =>
+        "No point was added, since it would lie within {reshape.too_close} units of its neighbor."
+    })
+
+    return none
+  }
 }
 
 pub fn remove_point(index: Int) {
@@ -105,9 +111,7 @@ pub fn nudge(step: Vector, is_repeat: Bool) {
 pub fn grab(part: Part) {
   match part {
     :point(index) => hold(index, Outcome { diagram: @diagram })
-    :rope(place) if has_room_for_point() => {
-      hold(reshape.index_for(@diagram, place), reshape.insert_point(@diagram, place, @rope))
-    }
+    :rope(place) => hold(reshape.index_for(@diagram, place), with_point_at(place) else return)
     else => {}
   }
 }

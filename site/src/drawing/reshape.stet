@@ -9,6 +9,9 @@ import ./tracking { Events, Tracker }
 // A solid rope stops within this distance of the strand that's in its way.
 const stride = 6.0
 
+// A point can't be added this near to either of its neighbors.
+pub const too_close = 5
+
 // How the rope behaves when it's pulled. A solid one can't pass through itself.
 pub data Rope { goes_over: Bool = true, is_solid: Bool = false }
 
@@ -49,15 +52,23 @@ spec fn stands_clear(points: [Point], index: Int) -> Bool {
   }
 }
 
-pub fn insert_point(diagram: Diagram, place: Place, rope: Rope) -> Outcome {
-  require diagram.points.size < most_points
+pub type Refusal = too_many | crowded
+
+pub fn insert_point(diagram: Diagram, place: Place, rope: Rope) -> Outcome fails Refusal {
+  spec at = index_for(diagram, place)
+  spec wanted = diagram.points[..at] + [Point.nearest(place.spot)] + diagram.points[at..]
+  claim succeeds == (diagram.points.size < most_points and stands_clear(wanted, at))
 
   // Added points never pile up, which would make crossings that are too small to see.
-  claim result.is_blocked or stands_clear(result.diagram.points, index_for(diagram, place))
+  claim if succeeds { result.is_blocked or stands_clear(result.diagram.points, at) }
 
-  index = index_for(diagram, place)
   var points = diagram.points
-  points.insert(index, Point.nearest(place.spot))
+  if points.size == most_points { fail Refusal.too_many }
+  (index, point) = (index_for(diagram, place), Point.nearest(place.spot))
+  neighbors = [points[index - 1], points[index % points.size]]
+  if neighbors.any(neighbor => neighbor.is_within(too_close, point)) { fail Refusal.crowded }
+
+  points.insert(index, point)
   from = spline.split(spans_through(diagram.points), index - 1, place.parameter - F64(index - 1))
   bend(diagram, points, from, spans_through(points), index, rope)
 }

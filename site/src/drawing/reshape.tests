@@ -1,4 +1,5 @@
 import ../geometry/shapes
+import ../geometry/vector { Vector }
 import ../knot/coloring
 import ../knot/gauss { Code }
 import ../knot/jones
@@ -81,6 +82,20 @@ test "a point can be added anywhere and taken out again, without disturbing the 
   expect code(added) == flipped_trefoil and added.diagram.points.size == 7
   expect remove_point(added.diagram, index_for(start, place), Rope {}).diagram.in_travel_order()
     == start.in_travel_order()
+}
+
+test "a point is refused 5 units from either neighbor, even across the start, and taken at 6" {
+  start = Diagram([Point(100, 100), Point(500, 100), Point(300, 400)])
+  (parameter, corner) = each((0.01, 0), (0.99, 1), (2.99, 0))
+  near = start.points[corner].spot()
+  place = start.curve.at_parameter(parameter)
+  expect insert_point(
+    start,
+    Place { ..place, spot: near.plus(Vector(3.0, 4.4)) },
+    Rope {},
+  ) fails Refusal.crowded
+  added = insert_point(start, Place { ..place, spot: near.plus(Vector(0.0, 5.6)) }, Rope {})
+  expect added.diagram.points.size == 4
 }
 
 test "a solid trefoil is still a trefoil, whichever points are removed" {

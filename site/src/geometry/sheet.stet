@@ -21,6 +21,11 @@ pub fn Point.nearest(spot: Vector) -> Point {
 
 pub fn Point.spot(self) -> Vector { Vector(F64(@x), F64(@y)) }
 
+pub fn Point.is_within(self, distance: Int, other: Point) -> Bool {
+  (across, down) = (other.x - @x, other.y - @y)
+  across * across + down * down <= distance * distance
+}
+
 // This is negative for a spot that's off the sheet.
 pub fn distance_to_edge(spot: Vector) -> F64 {
   min(min(spot.x, F64(width) - spot.x), min(spot.y, F64(height) - spot.y))

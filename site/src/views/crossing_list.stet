@@ -49,6 +49,7 @@ view Cell(visits: Visits, field: Text) {
       class="ghost small"
       aria-label="Flip {visits.number}"
       on.click={editor.flip(visits.number)}
+      on.keydown.enter={if event.repeat { event.prevent_default() }}
     >
       "Flip"
     </button>

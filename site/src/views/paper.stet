@@ -78,8 +78,8 @@ view CrossingButtons() {
       on.click={if event.click_count == 0 { editor.flip(crossing.number) }}
       on.pointerenter={editor.highlight(crossing.number)}
       on.pointerleave={editor.highlight(none)}
-      on.keydown.enter={editor.flip(crossing.number)}
-      on.keydown.space.prevent={editor.flip(crossing.number)}
+      on.keydown.enter={if not event.repeat { editor.flip(crossing.number) }}
+      on.keydown.space.prevent={if not event.repeat { editor.flip(crossing.number) }}
     />
   }
 }
