@@ -25,3 +25,9 @@ h2 { font-family: var(--font-heading) }
 .blue { --strand: var(--blue) }
 .red { --strand: var(--red) }
 .gold { --strand: var(--gold) }
+
+/* In one column a toast could cover a warning, so the toasts keep to the other half of the window. */
+@media (width < 62rem) {
+  .app:has(.urgent) .toasts { max-height: calc(50dvh - 4rem); overflow-y: auto }
+  .app:has(.urgent.low) .toasts { --toasts-inset: 1rem 1rem auto auto }
+}

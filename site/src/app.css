@@ -27,6 +27,10 @@ main {
 @media (width < 62rem) {
   .app { max-width: 50rem; padding-inline: 0.6rem }
   h1 { font-size: 1.1rem }
-  main { grid-template-columns: 100%; gap: 0.6rem }
+
+  /* A warning can follow the window only within its parent's box, so here that's the whole column. */
+  main { display: flex; flex-direction: column; align-items: stretch; gap: 0.6rem }
+  .bench { display: contents }
+
   .app.holding { min-height: calc(100dvh + 50rem) }
 }

@@ -6,7 +6,8 @@
   padding: 0.4rem 1rem;
   border: 1px solid color-mix(in srgb, var(--tone, var(--border)) 50%, var(--border));
   border-radius: 12px;
-  background: color-mix(in srgb, var(--tone, var(--paper)) 14%, var(--paper));
+  --fill: color-mix(in srgb, var(--tone, var(--paper)) 14%, var(--paper));
+  background: color-mix(in srgb, var(--fill) var(--cover, 100%), transparent);
 }
 
 .notice :global(svg) { flex: none; width: 1.25rem; height: 1.25rem; color: var(--tone, var(--muted-foreground)) }
@@ -15,3 +16,30 @@ p { flex: 1; margin: 0; line-height: 1.35 }
 .changed { --tone: light-dark(#cc6a00, #ffb04d) }
 .unreadable { --tone: var(--flaw) }
 .same { --tone: light-dark(#2f8552, #6fcf97) }
+
+/* A warning fits in three lines, and there's always room for those, so showing one moves nothing. */
+@media (width < 30rem) {
+  .notice > div { gap: 0.5rem; min-height: 4.5rem; padding-inline: 0.6rem; font-size: 0.875rem }
+}
+
+@media (width < 23rem) {
+  .urgent > :global(svg) { display: none }
+}
+
+/* A warning stays at the window's edge while its own place is out of view. */
+.notice:has(.urgent) {
+  position: sticky;
+  inset-block: 0.25rem;
+  z-index: 10;
+  container-type: scroll-state;
+  pointer-events: none;
+}
+
+.urgent button { pointer-events: auto }
+
+/* At the bottom it lies over the sheet, so the rope shows through it and can be dragged. Elsewhere it may hide a button. */
+.urgent { --cover: 80% }
+
+@container not scroll-state(stuck: bottom) {
+  .urgent { --cover: 100%; pointer-events: auto }
+}

@@ -1,4 +1,5 @@
 // The line below the drawing, which says whatever matters most just now.
+import browser
 import icons { Icon }
 import ../pen
 import ../knot/moves { Move }
@@ -28,12 +29,12 @@ pub view Notice() {
     } else if editor.reading.flaws.first() is some(flaw) {
       <Unreadable flaw={flaw}/>
     } else if editor.draft.events.has_cut {
-      <div>
+      <Warning>
         <Icon name={icons.scissors}/>
         <p>
           <strong>"The rope passed through itself. "</strong>"This may be a different knot now."
         </p>
-      </div>
+      </Warning>
     } else if not editor.draft.events.moves.is_empty() {
       <SameKnot/>
     } else {
@@ -48,8 +49,24 @@ pub view Notice() {
   </div>
 }
 
+// A message that has to be seen, wherever the page is scrolled to.
+view Warning(children: view(), ...div) {
+  // Most of it is in the window's lower half, so the toasts go to the top.
+  var is_low = false
+
+  fn watch(element: HTMLElement) {
+    IntersectionObserver(
+      entries => @is_low = (entries.last()?.intersection_ratio else 0.0) >= 0.5,
+      root_margin: "-50% 0px 0px",
+      threshold: 0.5,
+    ).observe(element)
+  }
+
+  <div class="urgent" class.low={@is_low} on.mount={watch(element)} ...>children()</div>
+}
+
 view ChangedAnswer() {
-  <div class="changed">
+  <Warning class="changed">
     <Icon name={icons.triangle_alert}/>
     <p>
       <strong>
@@ -61,10 +78,22 @@ view ChangedAnswer() {
       </strong>
       "The answer has changed, so this is a different knot."
     </p>
-    if not editor.draft.is_revisited {
-      <button class="small" on.click={editor.undo_to_code()}>"Undo that"</button>
-    }
-  </div>
+    if not editor.draft.is_revisited { <UndoThat/> }
+  </Warning>
+}
+
+// A tap on a crossing can put this under the finger in time for that tap's click. So a click only
+// counts if its press began here, or if it came from a key or a screen reader.
+view UndoThat() {
+  var was_pressed = false
+
+  <button
+    class="small"
+    on.pointerdown={@was_pressed = true}
+    on.click={if @was_pressed or event.click_count == 0 { editor.undo_to_code() }}
+  >
+    "Undo that"
+  </button>
 }
 
 view Unreadable(flaw: Flaw) {
