@@ -273,3 +273,52 @@ test "on a phone the fields fit, and a refusal moves none of them" {
   tab.tap("Reset colors")
   expect paints(tab) == today
 }
+
+test "a value that looks like another color, in either theme, is refused, and the reason says which" {
+  tab = open_tab("/")
+  for (field, text, other) in [
+    ("First color", "#CF4437", "second color"),
+    ("First color", "#CF4455", "second color"),
+    ("Second color", "#F3CB56", "third color in the dark theme"),
+  ] {
+    enter(tab, field, text)
+    expect refusal(tab).contains("That looks like the {other}.") and paints(tab) == today
+  }
+
+  enter(tab, "First color", "#CF4456")
+  expect paints(tab) == ["#CF4456", "#CF4436", "#DFA012"] and refusal(tab) == ""
+  tab.click("Reset colors")
+  set_mine(tab)
+  expect paints(tab) == mine
+}
+
+const looked_alike = "Two of the saved colors look alike, so blue, red and gold are used instead."
+
+test "saved colors that look alike give way to blue, red and gold, and the page says why" {
+  tab = open_with_saved(`{"chosen":["CF4437",null,"CF4435"]}`)
+  expect paints(tab) == today and values(tab) == today and tab.is_visible(looked_alike)
+  expect files(tab).map(file => fingerprint(file)) == ["1ba288f4849b907f", "111f61e2b189052c"]
+  enter(tab, "First color", "7b3294")
+  expect paints(tab) == ["#7B3294", "#CF4436", "#DFA012"] and not tab.is_visible(looked_alike)
+}
+
+// How many arcs, and how many of the list's dots, have an outline.
+fn outlines(tab: BrowserTab) -> (Int, Int) {
+  (tab.count(css("#sheet .outline")), tab.count(css(".swatches .outlined")))
+}
+
+test "a value that looks like the paper is taken, and is outlined in that theme but not in a file" {
+  set_time_limit(120s)
+  (value, is_dark) = each(("FFFDF8", false), ("211F1C", true))
+  tab = open_tab("/")
+  tab.set_dark_mode(is_dark)
+  usual = files(tab)
+  enter(tab, "First color", "#{value}")
+  expect paints(tab)[0] == "#{value}" and outlines(tab) == (1, 3)
+  expect files(tab) == usual.map(file => file.replace("2470B8", value))
+  tab.set_dark_mode(not is_dark)
+  expect outlines(tab) == (0, 0)
+  tab.set_dark_mode(is_dark)
+  set_mine(tab)
+  expect outlines(tab) == (0, 0)
+}
