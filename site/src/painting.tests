@@ -322,3 +322,34 @@ test "a value that looks like the paper is taken, and is outlined in that theme 
   set_mine(tab)
   expect outlines(tab) == (0, 0)
 }
+
+// Whether the theme is dark, a value near its paper, and whether all three levels are within 31.
+const near_paper: List<(Bool, Text, Bool)> = [
+  (false, "E0DED9", true), (false, "FFFFFF", true), (false, "FFFDD8", false),
+  (true, "403E3B", true), (true, "020000", true), (true, "213F1C", false),
+]
+
+test "whichever color looks like the paper, just its arcs and dots are outlined, and no gap is" {
+  set_time_limit(300s)
+  which = each(0..3)
+  (tab, class) = (open_tab("/"), ["blue", "red", "gold"][which])
+  tab.click("Endless knot")
+  for (is_dark, value, is_faint) in near_paper {
+    tab.set_dark_mode(is_dark)
+    enter(tab, fields[which], value)
+    expect paint_for(tab, class) == value
+    expect points_of(tab, ".outline")
+      == if is_faint { points_of(tab, ".rope .{class}") } else { [] }
+    expect tab.count(css(".swatches .outlined"))
+      == if is_faint { tab.count(css(".swatches .{class}")) } else { 0 }
+    expect tab.count(css(".swatches .outlined:not(.{class})")) == 0
+    expect tab.count(css(".sample.outlined.{class}, .tricolor.outlined"))
+      == if is_faint { 2 } else { 0 }
+  }
+}
+
+fn points_of(tab: BrowserTab, selector: Str) -> List<Text?> {
+  List.filled_by(tab.count(css("#sheet {selector}")), index => {
+    tab.attribute(css("#sheet :nth-child({index + 1} of {selector})"), "points")
+  })
+}

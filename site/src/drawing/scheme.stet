@@ -80,3 +80,21 @@ pub fn parse(typed: Str) -> Hex fails Refusal {
   if text.is_empty() { fail Refusal.empty }
   Hex.of((text.strip_prefix("#") else text).upper_ascii()) else fail Refusal.not_hex
 }
+
+// Two colors look alike when their red, green and blue each differ by less than this.
+const visible_difference = 32
+
+pub fn look_alike(a: Hex, b: Hex) -> Bool {
+  claim if a == b { result }
+
+  [0, 2, 4].all(at => (level(a, at) - level(b, at)).abs() < visible_difference)
+}
+
+fn level(hex: Hex, at: Int) -> Int {
+  hex.bytes[at..at + 2].parse_digits(16) else panic("a value has only hex digits")
+}
+
+// However a scheme was made, no two of its colors look alike in either theme.
+pub proof fn colors_look_different(scheme: Scheme, theme: Theme, a: Color, b: Color) {
+  claim a == b or not look_alike(scheme.hex(a, theme), scheme.hex(b, theme))
+}

@@ -47,3 +47,14 @@ test "a saved scheme is read back, unless it's damaged or has a color twice" {
     expect json.try_decode<Scheme>("\{\"chosen\":[{chosen}]}") is none
   }
 }
+
+fn hex_of(levels: [Int]) -> Hex { parse(levels.map(level => level.hex(2)).join("")) }
+
+test "colors look alike until one of red, green and blue differs by 32" (levels: [u8; 3]) {
+  start = levels.map(level => Int(level))
+  var moved = start.map(level => if level < 128 { level + 31 } else { level - 31 })
+  expect look_alike(hex_of(start), hex_of(moved))
+  which = each(0..3)
+  moved[which] += if start[which] < 128 { 1 } else { -1 }
+  expect not look_alike(hex_of(start), hex_of(moved))
+}
