@@ -5,7 +5,6 @@
 :root {
   --font-heading: "Iowan Old Style", "Palatino Linotype", Palatino, Georgia, serif;
   --desk: light-dark(#f3efe6, #161513);
-  --paper: light-dark(#fffdf8, #211f1c);
   --grid: light-dark(#ddd6c6, #3d3a34);
   --ink: light-dark(#262d3d, #e4e2dc);
   --lit: light-dark(#e4dfd2, #3f3c36);
@@ -17,6 +16,7 @@ h2 { font-family: var(--font-heading) }
 
 /* The values come from the scheme, in app.stet. */
 .app {
+  --paper: light-dark(var(--paper-light), var(--paper-dark));
   --blue: light-dark(var(--blue-light), var(--blue-dark));
   --red: light-dark(var(--red-light), var(--red-dark));
   --gold: light-dark(var(--gold-light), var(--gold-dark));
@@ -25,6 +25,7 @@ h2 { font-family: var(--font-heading) }
 .blue { --strand: var(--blue) }
 .red { --strand: var(--red) }
 .gold { --strand: var(--gold) }
+.outlined { box-shadow: inset 0 0 0 1px var(--ink) }
 
 /* In one column a toast could cover a warning, so the toasts keep to the other half of the window. */
 @media (width < 62rem) {

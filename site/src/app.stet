@@ -25,6 +25,8 @@ view Page() {
   <div
     class="app"
     class.holding={editor.is_dragging}
+    style.--paper-light="{painting.paper(:light)}"
+    style.--paper-dark="{painting.paper(:dark)}"
     style.--blue-light="{painting.paint(:blue, :light)}"
     style.--blue-dark="{painting.paint(:blue, :dark)}"
     style.--red-light="{painting.paint(:red, :light)}"

@@ -163,8 +163,8 @@ test "a value that can't be used is refused with a reason, and no color changes"
     ("#00883G", not_hex),
     ("green", not_hex),
     ("", "The field is empty. Give six hex digits, as in #7B3294."),
-    ("2470b8", "That's the first color, and all three have to differ."),
-    ("#F3CB55", "That's the third color in the dark theme, and all three have to differ."),
+    ("2470b8", "That looks like the first color."),
+    ("#F3CB55", "That looks like the third color in the dark theme."),
   ] {
     enter(tab, "Second color", text)
     expect refusal(tab) == "Second color is still #CF4436. {reason}" and paints(tab) == today
@@ -240,7 +240,7 @@ test "two tabs share the colors, and neither undoes or repeats the other's choic
 
   tab.store(:local, "colors", `{"chosen":["7B3294","008837","E66101"]}`, is_heard: false)
   enter(tab, "First color", "e66101")
-  expect refusal(tab).contains("That's the third color") and paints(tab) == mine
+  expect refusal(tab).contains("That looks like the third color") and paints(tab) == mine
   other.click("Reset colors")
   expect values(other) == today and paints(tab) == today
 }

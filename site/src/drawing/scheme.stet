@@ -19,19 +19,61 @@ pub table standard(color: Color, theme: Theme) -> Hex {
   :gold | :dark  => "F3CB55"
 }
 
-pub type Refusal = empty | not_hex | taken(by: Color, theme: Theme)
+pub table paper(theme: Theme) -> Hex {
+  :light => "FFFDF8"
+  :dark  => "211F1C"
+}
+
+// Two colors look alike when their red, green and blue each differ by less than this.
+const visible_difference = 32
+
+pub fn look_alike(a: Hex, b: Hex) -> Bool {
+  claim if a == b { result }
+
+  [0, 2, 4].all(at => (level(a, at) - level(b, at)).abs() < visible_difference)
+}
+
+fn level(hex: Hex, at: Int) -> Int {
+  hex.bytes[at..at + 2].parse_digits(16) else panic("a value has only hex digits")
+}
+
+pub type Refusal = empty | not_hex | looks_like(other: Color, theme: Theme)
 
 pub type Scheme { chosen: [Hex?; 3] }
-  // Arcs of different colors never come out the same, or the picture wouldn't be a coloring.
+  // Arcs of different colors never look alike, or the picture wouldn't be a coloring.
   claim every theme in Theme.all {
     every a in Color.all {
       every b in Color.all {
-        a == b or painted(@chosen, a, theme) != painted(@chosen, b, theme)
+        a == b or not look_alike(painted(@chosen, a, theme), painted(@chosen, b, theme))
       }
     }
   }
 
-pub Scheme is Json { is_saved = true }
+// A scheme as it's stored. An older page may have saved colors that look alike.
+pub data Saved { chosen: [Hex?; 3] }
+pub Saved is Json { is_saved = true }
+
+pub fn Scheme.saved(self) -> Saved {
+  // Colors that were taken never give way when they're read back.
+  claim result.scheme() == some(self)
+
+  Saved { chosen: @chosen }
+}
+
+// Returns none if two of the colors look alike.
+pub fn Saved.scheme(self) -> Scheme? {
+  for theme in Theme.all {
+    for a in Color.all {
+      for b in Color.all {
+        if a != b and look_alike(painted(@chosen, a, theme), painted(@chosen, b, theme)) {
+          return none
+        }
+      }
+    }
+  }
+
+  Scheme { chosen: @chosen }
+}
 
 fn painted(chosen: [Hex?; 3], color: Color, theme: Theme) -> Hex {
   chosen[Int(color)] else standard(color, theme)
@@ -43,15 +85,20 @@ pub fn Scheme.hex(self, color: Color, theme: Theme = :light) -> Hex {
   painted(@chosen, color, theme)
 }
 
+// Such a color needs an outline, or its arcs would vanish.
+pub fn Scheme.is_faint(self, color: Color, theme: Theme) -> Bool {
+  look_alike(@hex(color, theme), paper(theme))
+}
+
 // What a screen reader calls it.
 pub fn Scheme.name(self, color: Color) -> Text {
   if @hex(color) == standard(color, :light) { color.name } else { "#{@hex(color)}" }
 }
 
 pub fn Scheme.choose(edit self, color: Color, hex: Hex) {
-  // A value is refused just when another color has it, in either theme.
+  // A value is refused just when it looks like another color, in either theme.
   claim fails == any other: Color {
-    other != color and any theme: Theme { (old self).hex(other, theme) == hex }
+    other != color and any theme: Theme { look_alike((old self).hex(other, theme), hex) }
   }
 
   claim if fails { identical(self, old self) }
@@ -68,10 +115,13 @@ pub fn Scheme.choose(edit self, color: Color, hex: Hex) {
 
   for other in Color.all {
     for theme in Theme.all {
-      if other != color and @hex(other, theme) == hex { fail Refusal.taken(other, theme) }
+      if other != color and look_alike(@hex(other, theme), hex) {
+        fail Refusal.looks_like(other, theme)
+      }
     }
   }
 
+  prove every other: Hex { look_alike(hex, other) == look_alike(other, hex) }
   @chosen[Int(color)] = hex
 }
 
@@ -79,22 +129,4 @@ pub fn parse(typed: Str) -> Hex fails Refusal {
   text = unicode.trim(typed)
   if text.is_empty() { fail Refusal.empty }
   Hex.of((text.strip_prefix("#") else text).upper_ascii()) else fail Refusal.not_hex
-}
-
-// Two colors look alike when their red, green and blue each differ by less than this.
-const visible_difference = 32
-
-pub fn look_alike(a: Hex, b: Hex) -> Bool {
-  claim if a == b { result }
-
-  [0, 2, 4].all(at => (level(a, at) - level(b, at)).abs() < visible_difference)
-}
-
-fn level(hex: Hex, at: Int) -> Int {
-  hex.bytes[at..at + 2].parse_digits(16) else panic("a value has only hex digits")
-}
-
-// However a scheme was made, no two of its colors look alike in either theme.
-pub proof fn colors_look_different(scheme: Scheme, theme: Theme, a: Color, b: Color) {
-  claim a == b or not look_alike(scheme.hex(a, theme), scheme.hex(b, theme))
 }

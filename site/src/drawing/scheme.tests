@@ -33,18 +33,27 @@ test "a chosen color is the same in both themes, and leaves the others alone" {
 
 test "a value that another color has in either theme is refused, until that one changes" {
   var scheme = Scheme()
-  expect scheme.choose(:gold, "2470B8") fails Refusal.taken(:blue, :light)
-  expect scheme.choose(:gold, "5BA4EA") fails Refusal.taken(:blue, :dark)
+  expect scheme.choose(:gold, "2470B8") fails Refusal.looks_like(:blue, :light)
+  expect scheme.choose(:gold, "5BA4EA") fails Refusal.looks_like(:blue, :dark)
   scheme.choose(:blue, "2470B8")
   scheme.choose(:gold, "5BA4EA")
   expect values(scheme, :dark) == "2470B8 F0705F 5BA4EA"
 }
 
-test "a saved scheme is read back, unless it's damaged or has a color twice" {
-  expect json.try_decode<Scheme>(`{"chosen":[null,"008837",null]}`).map(it => values(it, :light))
-    == "2470B8 008837 DFA012"
-  for chosen in [`"008837","008837",null`, `null,"2470B8",null`, `null,"red",null`, `null`] {
-    expect json.try_decode<Scheme>("\{\"chosen\":[{chosen}]}") is none
+fn read_back(chosen: Str) -> Scheme? {
+  json.try_decode<Saved>("\{\"chosen\":[{chosen}]}")?.scheme()
+}
+
+test "a saved scheme is read back, unless it's damaged or has colors that look alike" {
+  expect read_back(`null,"008837",null`).map(it => values(it, :light)) == "2470B8 008837 DFA012"
+  for chosen in [
+    `"008837","008837",null`,
+    `null,"2470B8",null`,
+    `null,"F3CB56",null`,
+    `null,"red",null`,
+    `null`,
+  ] {
+    expect read_back(chosen) is none
   }
 }
 

@@ -56,7 +56,7 @@ pub view ColorFields() {
     <div class="fields">
       for color in Color.all {
         <label>
-          <span class="sample {color.name}"></span>
+          <span class="sample {color.name}" class.outlined={painting.is_faint(color)}></span>
           <input
             aria-label="{ordinal(color)} color"
             spellcheck="false"
@@ -81,9 +81,9 @@ fn reason(refusal: Refusal) -> Text {
   match refusal {
     :empty => "The field is empty. Give six hex digits, as in #7B3294."
     :not_hex => "A value is six hex digits, 0 to 9 or A to F, as in #7B3294."
-    :taken(other, theme) => {
+    :looks_like(other, theme) => {
       place = if theme is :dark { " in the dark theme" } else { "" }
-      "That's the {ordinal(other).lower_ascii()} color{place}, and all three have to differ."
+      "That looks like the {ordinal(other).lower_ascii()} color{place}."
     }
   }
 }

@@ -64,7 +64,9 @@ view Swatches(visits: Visits) {
       role="img"
       aria-label={colors.map(color => painting.scheme.name(color)).join(", ")}
     >
-      for index, color in colors key index { <span class={color.name}></span> }
+      for index, color in colors key index {
+        <span class={color.name} class.outlined={painting.is_faint(color)}></span>
+      }
     </span>
   } else {
     <span class="muted">"–"</span>

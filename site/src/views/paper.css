@@ -15,6 +15,9 @@ polyline {
   stroke-linejoin: round;
 }
 
+/* An outline is within the rope's usual width, so it narrows no gap. */
+.outline + polyline { stroke-width: 4.5 }
+
 .arrow, text { fill: var(--ink); stroke: var(--paper); stroke-width: 4; stroke-linejoin: round; paint-order: stroke; pointer-events: none }
 text { text-anchor: middle; dominant-baseline: central; font-size: 18px; font-weight: 600 }
 

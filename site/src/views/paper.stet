@@ -1,8 +1,9 @@
 // The drawing itself.
-import ../drawing/figure { svg_points }
+import ../drawing/figure { Arc, svg_points }
 import ../editor
 import ../geometry/sheet
 import ../geometry/vector { Vector }
+import ../painting
 import ../pen
 import ../pointer
 
@@ -49,9 +50,12 @@ fn steer(event: KeyEvent) {
   editor.nudge(direction.times(if event.shift { 1.0 } else { 10.0 }), event.repeat)
 }
 
+fn is_faint(arc: Arc) -> Bool { arc.color is some(color) and painting.is_faint(color) }
+
 view Rope() {
   <g class="rope" stroke-width={figure.rope_width}>
     for index, arc in editor.figure.arcs key index {
+      if is_faint(arc) { <polyline class="outline" points={svg_points(arc.spots)}/> }
       <polyline class={arc.color?.name} points={svg_points(arc.spots)}/>
     }
   </g>

@@ -1,8 +1,10 @@
 // What the page has worked out about the drawing.
 import ../editor
 import ../knot/catalog
+import ../knot/coloring { Color }
 import ../knot/gauss { Code }
 import ../knot/jones
+import ../painting
 import ./code_box { CodeBox }
 import ./codes { Codes }
 import ./color_fields { ColorFields }
@@ -30,7 +32,12 @@ view Figures() {
     <div>
       <dt>"Three-colorable"</dt>
       <dd>
-        if editor.reading.coloring is none { "No" } else { "Yes" <span class="tricolor"></span> }
+        if editor.reading.coloring is none {
+          "No"
+        } else {
+          "Yes"
+          <span class="tricolor" class.outlined={Color.all.any(it => painting.is_faint(it))}></span>
+        }
       </dd>
     </div>
   </dl>
