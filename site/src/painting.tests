@@ -353,3 +353,28 @@ fn points_of(tab: BrowserTab, selector: Str) -> List<Text?> {
     tab.attribute(css("#sheet :nth-child({index + 1} of {selector})"), "points")
   })
 }
+
+const code_box = "Gauss, DT or PD code"
+
+test "Undo and Redo in the box for a code touch only its own text" {
+  set_time_limit(120s)
+  tab = open_tab("/")
+  for step in ["Cinquefoil", "Flip 1"] { tab.click(step) }
+  flipped = code(tab)
+  set_mine(tab)
+  tab.click("From a code")
+  tab.type(code_box, "4 6 2")
+  for (keys, text) in [("ctrl+z", ""), ("ctrl+shift+z", "4 6 2")] {
+    for _ in 0..10 {
+      tab.press(keys)
+      expect tab.is_focused(code_box) and values(tab) == mine
+    }
+
+    expect tab.value(code_box) == text
+  }
+
+  tab.click(css("h1"))
+  tab.reload()
+  expect code(tab) == flipped and values(tab) == mine
+  expect_my_arcs(tab, [2, 2, 1])
+}
