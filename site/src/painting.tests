@@ -378,3 +378,76 @@ test "Undo and Redo in the box for a code touch only its own text" {
   expect code(tab) == flipped and values(tab) == mine
   expect_my_arcs(tab, [2, 2, 1])
 }
+
+const texts: List<Text> = fields + [code_box]
+
+// Every field has been typed in, and the last still has text that was refused.
+fn open_with_all_typed() -> BrowserTab {
+  tab = open_tab("/")
+  tab.click("From a code")
+  tab.type(code_box, "4 6 2")
+  set_mine(tab)
+  enter(tab, "Third color", "green")
+  tab
+}
+
+test "Undo and Redo in any field go through its own text, and touch nothing else" {
+  set_time_limit(300s)
+  which = each(0..4)
+  (tab, field) = (open_with_all_typed(), texts[which])
+  tab.press_in("Crossing 1", "enter")
+  tab.focus(field)
+  (address, before) = (tab.address(), texts.map(it => tab.value(it)))
+  first = (today + [""])[which]
+  for (keys, last) in [
+    ("ctrl+z", first),
+    ("ctrl+shift+z", before[which]),
+    ("ctrl+z", first),
+    ("ctrl+y", before[which]),
+  ] {
+    for _ in 0..5 {
+      tab.press(keys)
+      expect tab.is_focused(field) and tab.address() == address and paints(tab) == mine
+      for other in 0..4 {
+        expect other == which or tab.value(texts[other]) == before[other]
+      }
+    }
+
+    expect tab.value(field) == last
+  }
+}
+
+test "Undo and Redo outside the fields touch none of them, even where the page has no use for the keys" {
+  set_time_limit(300s)
+  tab = open_with_all_typed()
+  before = texts.map(it => tab.value(it))
+  tab.click(each(css("h1"), "Help", "Earlier drawings", "Edit"))
+  for keys in ["ctrl+z", "ctrl+z", "ctrl+y", "ctrl+shift+z", "ctrl+z"] { tab.press(keys) }
+  tab.press("escape")
+  expect texts.map(it => tab.value(it)) == before and paints(tab) == mine
+}
+
+test "whatever happens to what's saved, the colors stay or the page says why" {
+  (stored, reason) = each(
+    (none, ""),
+    (some("nonsense"), "The saved colors are damaged, so blue, red and gold are used instead."),
+    (some(`{"chosen":["CF4437",null,null]}`), looked_alike),
+  )
+  tab = open_tab("/")
+  set_mine(tab)
+  tab.store(:local, "colors", stored)
+  expect paints(tab) == if reason == "" { mine } else { today }
+  expect if reason == "" { tab.count(css(".toast")) == 0 } else { tab.is_visible(reason) }
+}
+
+test "colors that couldn't be saved give way to another tab's, and the page says why" {
+  (tab, other) = (open_tab("/"), open_tab("/"))
+  tab.set_storage_full(true)
+  enter(tab, "First color", "7b3294")
+  tab.set_storage_full(false)
+  enter(other, "Second color", "008837")
+  expect paints(tab) == ["#2470B8", "#008837", "#DFA012"]
+  expect tab.is_visible(
+    "Another tab saved its colors, so they replace those that weren't saved here."
+  )
+}
