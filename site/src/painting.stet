@@ -10,28 +10,42 @@ import ./knot/coloring { Color }
 const storage_key = "colors"
 const dark_query = "(prefers-color-scheme: dark)"
 
-// This is none if the saved colors look alike.
-var chosen = saved()
-var is_saved = true
+// Why colors that were chosen aren't the ones in use.
+table Loss     | message: Str {
+  damaged      | "The saved colors are damaged, so blue, red and gold are used instead."
+  looked_alike | "Two of the saved colors look alike, so blue, red and gold are used instead."
+  replaced     | "Another tab saved its colors, so they replace those that weren't saved here."
+}
+
+// `stored` is what this tab last found in storage, or put there.
+data Held { scheme: Scheme = Scheme(), stored: Text?, is_saved: Bool = true, loss: Loss? = none }
+
+var held = read(Storage.get(:local, storage_key))
 var is_theme_dark = Window.matches_media(dark_query)
 
-pub live scheme = @chosen else Scheme()
-live other_tabs = storage.watch(storage_key, on.outside_change: @chosen = saved())
+pub live scheme = @held.scheme
+live other_tabs = storage.watch(storage_key, on.outside_change: catch_up())
 
-fn saved() -> Scheme? {
-  found = json.try_decode<Saved>(Storage.get(:local, storage_key) else "") else return Scheme()
-  found.scheme()
+fn read(stored: Text?) -> Held {
+  text = stored else return Held { stored }
+  saved = json.try_decode<Saved>(text) else return Held { stored, loss: :damaged }
+  Held { stored, scheme: saved.scheme() else return Held { stored, loss: :looked_alike } }
+}
+
+// Takes up what another tab has saved. If storage was only cleared, the colors stay.
+fn catch_up() {
+  stored = Storage.get(:local, storage_key)
+  if stored is none or stored == @held.stored { return }
+  var found = read(stored)
+  if not @held.is_saved and found.loss is none { found.loss = :replaced }
+  @held = found
 }
 
 task say_why {
-  run while @chosen is none
+  restart on @held.loss
 
-  _ = await toasts.show_with_button(
-    "Two of the saved colors look alike, so blue, red and gold are used instead.",
-    "OK",
-    kind: :warning,
-    duration: 0s,
-  )
+  loss = @held.loss else return
+  _ = await toasts.show_with_button(loss.message, "OK", kind: :warning, duration: 0s)
 }
 
 task follow_theme {
@@ -54,15 +68,13 @@ pub fn is_faint(color: Color) -> Bool {
 // Fails with a Refusal, which changes nothing.
 pub fn choose(color: Color, hex: Hex) {
   // This tab may not have heard yet of another's choice.
-  if @is_saved { @chosen = saved() }
-  var changed = @scheme
-  changed.choose(color, hex)
-  @chosen = changed
+  if @held.is_saved { catch_up() }
+  @held.scheme.choose(color, hex)
   store()
 }
 
 pub fn reset() {
-  @chosen = Scheme()
+  @held.scheme = Scheme()
   store()
 }
 
@@ -70,8 +82,9 @@ pub fn reset() {
 pub fn store() {
   claim before Storage.set(_, key, _) { key != "drawing" and key != "earlier" }
 
-  @is_saved = Storage.set(:local, storage_key, json.encode(@scheme.saved()))
-  if not @is_saved {
+  is_saved = Storage.set(:local, storage_key, json.encode(@scheme.saved()))
+  @held = Held { scheme: @scheme, stored: Storage.get(:local, storage_key), is_saved }
+  if not is_saved {
     toasts.show(
       "This browser wouldn't save the colors, so they won't outlast a reload.",
       kind: :error,

@@ -1,5 +1,6 @@
 import ../from_code { Answer }
 import ../knot/comparison { Verdict }
+import ./own_undo { OwnUndo }
 import ./refusals
 
 pub view CodeBox() {
@@ -8,15 +9,18 @@ pub view CodeBox() {
   <section class="code-box">
     <details on.toggle={@is_open = not @is_open}>
       <summary><h2>"From a code"</h2></summary>
-      <textarea
-        aria-label="Gauss, DT or PD code"
-        placeholder="A Gauss, DT or PD code, such as DT[4, 6, 2]"
-        spellcheck="false"
-        autocapitalize="off"
-        autofocus={@is_open}
-        value={from_code.text}
-        on.input={from_code.set_text(value)}
-      ></textarea>
+      <OwnUndo id="code-text" text={from_code.text} on.restore={from_code.set_text(value)}>
+        <textarea
+          id="code-text"
+          aria-label="Gauss, DT or PD code"
+          placeholder="A Gauss, DT or PD code, such as DT[4, 6, 2]"
+          spellcheck="false"
+          autocapitalize="off"
+          autofocus={@is_open}
+          value={from_code.text}
+          on.input={from_code.set_text(value)}
+        ></textarea>
+      </OwnUndo>
       <div class="row">
         <button class="small" on.click={from_code.draw()}>"Draw it"</button>
         <button class="small" on.click={from_code.compare()}>"Compare"</button>

@@ -1,6 +1,7 @@
 import ../drawing/scheme { Refusal }
 import ../knot/coloring { Color }
 import ../painting
+import ./own_undo { OwnUndo }
 
 // Text that has been typed in a field, and hasn't taken effect.
 data Typed { color: Color, text: Text, refusal: Refusal? = none }
@@ -12,42 +13,44 @@ table ordinal(color: Color) -> Str {
 }
 
 pub view ColorFields() {
-  var typed: Typed? = none
-  live refused: Color? = if @typed?.refusal is none { none } else { @typed?.color }
+  // Typing leaves only that field's text here. Undo adds to it, so as to leave the others alone.
+  var typed: List<Typed> = []
+  live refused = @typed.filter(entry => entry.refusal is not none)
 
   fn text_in(color: Color) -> Text {
-    if @typed is some(typed) and typed.color == color { return typed.text }
-    "#{painting.scheme.hex(color)}"
+    @typed.first_where(entry => entry.color == color)?.text else "#{painting.scheme.hex(color)}"
+  }
+
+  fn set_text(color: Color, text: Str) {
+    @typed.retain(entry => entry.color != color)
+    @typed.push(Typed { color, text })
   }
 
   fn apply(color: Color) {
-    entry = @typed else return
-    if entry.color != color { return }
+    index = @typed.find_where(entry => entry.color == color) else return
+    entry = @typed.remove(index)
     painting.choose(color, scheme.parse(entry.text)) catch refusal {
-      @typed = Typed { ..entry, refusal }
-      return
+      @typed.push(Typed { ..entry, refusal })
     }
-
-    @typed = none
   }
 
   fn reset() {
     painting.reset()
-    @typed = none
+    @typed = []
   }
 
   <section class="color-fields" aria-labelledby="colors-title">
     <h2 id="colors-title">"Colors"</h2>
     <p id="colors-note">
       <span role="status">
-        if @typed is some(typed) and typed.refusal is some(refusal) {
+        if @refused.last() is some(entry) and entry.refusal is some(refusal) {
           <strong>
-            "{ordinal(typed.color)} color is still #{painting.scheme.hex(typed.color)}. "
+            "{ordinal(entry.color)} color is still #{painting.scheme.hex(entry.color)}. "
           </strong>
           {reason(refusal)}
         }
       </span>
-      if @refused is none {
+      if @refused.is_empty() {
         <span class="muted">
           "Six hex digits each, for every drawing in this browser and for its SVG and TikZ."
         </span>
@@ -57,19 +60,22 @@ pub view ColorFields() {
       for color in Color.all {
         <label>
           <span class="sample {color.name}" class.outlined={painting.is_faint(color)}></span>
-          <input
-            aria-label="{ordinal(color)} color"
-            spellcheck="false"
-            autocapitalize="off"
-            autocomplete="off"
-            enterkeyhint="done"
-            aria-describedby="colors-note"
-            aria-invalid={@refused == color}
-            value={text_in(color)}
-            on.input={@typed = Typed { color, text: value }}
-            on.keydown.enter={apply(color)}
-            on.blur={apply(color)}
-          />
+          <OwnUndo id="color-{color.name}" text={text_in(color)} on.restore={set_text(color, value)}>
+            <input
+              id="color-{color.name}"
+              aria-label="{ordinal(color)} color"
+              spellcheck="false"
+              autocapitalize="off"
+              autocomplete="off"
+              enterkeyhint="done"
+              aria-describedby="colors-note"
+              aria-invalid={@refused.any(entry => entry.color == color)}
+              value={text_in(color)}
+              on.input={@typed = [Typed { color, text: value }]}
+              on.keydown.enter={apply(color)}
+              on.blur={apply(color)}
+            />
+          </OwnUndo>
         </label>
       }
     </div>
