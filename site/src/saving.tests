@@ -216,3 +216,18 @@ test "whatever two tabs do by turns, the drawings that are kept are those that w
 
   expect count_earlier(open_tab("/")) == 10
 }
+
+const damaged = "That link is damaged, so this isn't the drawing that was in it."
+const short_link = "/#34~250.430_650.230_650.430"
+const whole_link = "/#34~250.430_650.230_650.430_250.230~-1"
+
+test "the message about a damaged link goes when the whole link, or an example, is opened" {
+  tab = open_tab(short_link)
+  expect tab.is_visible(damaged)
+  tab.visit(whole_link)
+  expect code(tab) == "U1- O1-" and not tab.is_visible(damaged)
+  tab.visit(short_link)
+  expect tab.is_visible(damaged)
+  tab.click("Figure-eight")
+  expect not tab.is_visible(damaged)
+}
