@@ -1,5 +1,5 @@
 import random
-import test_tabs { BrowserTab, css, open_blank_tab, open_tab }
+import test_tabs { BrowserTab, css, open_blank_tab, open_tab, wait }
 import ./screen { choose_earlier, code, count_earlier, drag, headline, link_a, plain_hint, point }
 
 with test_tabs
@@ -230,4 +230,44 @@ test "the message about a damaged link goes when the whole link, or an example, 
   expect tab.is_visible(damaged)
   tab.click("Figure-eight")
   expect not tab.is_visible(damaged)
+}
+
+test "that message lasts through edits, and goes with every way to another drawing" {
+  set_time_limit(300s)
+  tab = open_tab("/")
+  for way in [
+    "link", "same link", "Back", "example", "same example", "earlier", "loop", "code", "Undo",
+    "Redo",
+  ] {
+    for button in ["Cinquefoil", "Flip 1", "Trefoil", "Figure-eight", "Undo"] { tab.click(button) }
+    own = tab.address()
+    for link in ["/#nonsense", short_link] { tab.visit(link) }
+    if way != "Redo" {
+      for button in ["Flip 1", "Undo", "Redo", "Undo"] { tab.click(button) }
+    }
+
+    wait(1m)
+    expect tab.count(css(".toast", showing: damaged)) == 1
+    match way {
+      "link" => tab.visit(whole_link)
+      "same link" => tab.visit(own)
+      "Back" => for _ in 0..2 { tab.back() }
+      "example" => tab.click("Unknot")
+      "same example" => tab.click("Trefoil")
+      "earlier" => choose_earlier(tab, 1)
+      "loop" => {
+        tab.click("Draw")
+        drag(tab, [(250, 430), (650, 230), (650, 430), (250, 230)])
+      }
+      "code" => {
+        tab.click("From a code")
+        tab.type("Gauss, DT or PD code", "4 6 8 2")
+        tab.click("Draw it")
+        wait(1s)
+      }
+      else => tab.click(way)
+    }
+
+    expect (way, tab.is_visible(damaged)) == (way, false)
+  }
 }
