@@ -32,6 +32,9 @@ pub live reading = @draft.reading
 pub live figure = Figure(@diagram, @reading.coloring)
 pub live is_dragging = @drag is not none
 
+// This changes whenever a drawing is opened, even the same one, or Undo or Redo goes to another.
+pub live opening = (@drawings_opened, @draft.drawing)
+
 // Makes an edit as one step for Undo. A key can cause one in the middle of a drag, which ends that.
 fn apply(take outcome: Outcome) {
   end_drag()
@@ -42,10 +45,10 @@ fn apply(take outcome: Outcome) {
 // Another drawing isn't an edit of this one, so it brings no warning. Undo still goes back.
 pub fn open(take other: Diagram) {
   end_drag()
+  @drawings_opened += 1
   var drawing = @draft.drawing
   if other != @diagram {
     @history.record(@draft)
-    @drawings_opened += 1
     drawing = @drawings_opened
   }
 

@@ -23,19 +23,27 @@ pub fn earlier() -> Earlier { Earlier(Storage.get(:local, earlier_key) else "") 
 
 // A link is opened on top of the last drawing, so that Undo leads back to that.
 task read_address {
-  restart on router.url
+  // A link that's pasted in may be the very address that the page wrote.
+  restart on router.url, router.arrival
 
   text = router.fragment()
   if text.is_empty() or router.arrival is :replaced { return }
-  if link.parse(text) is some(linked) {
-    editor.open(linked)
-  } else {
-    toasts.show(
-      "That link is damaged, so this isn't the drawing that was in it.",
-      kind: :error,
-      duration: 0s,
-    )
-  }
+  if link.parse(text) is some(linked) { editor.open(linked) } else { report_damage() }
+}
+
+// The message is about the drawing that's open, so it goes with that. Only a toast that has a
+// button can be taken back.
+action report_damage() {
+  restart if running
+
+  opening = editor.opening
+  message = "That link is damaged, so this isn't the drawing that was in it."
+  await race(
+    () => {
+      _ = await toasts.show_with_button(message, "OK", kind: :error, duration: 0s)
+    },
+    () => { await until editor.opening != opening },
+  )
 }
 
 task save {

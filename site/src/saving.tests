@@ -271,3 +271,10 @@ test "that message lasts through edits, and goes with every way to another drawi
     expect (way, tab.is_visible(damaged)) == (way, false)
   }
 }
+
+test "the message goes with the whole link, even if that drawing was already open in its place" {
+  tab = open_tab(short_link)
+  expect tab.is_visible(damaged)
+  tab.visit(tab.address())
+  expect code(tab) == trefoil and not tab.is_visible(damaged)
+}
