@@ -60,7 +60,11 @@ pub view ColorFields() {
       for color in Color.all {
         <label>
           <span class="sample {color.name}" class.outlined={painting.is_faint(color)}></span>
-          <OwnUndo id="color-{color.name}" text={text_in(color)} on.restore={set_text(color, value)}>
+          <OwnUndo
+            id="color-{color.name}"
+            text={text_in(color)}
+            on.restore={set_text(color, value)}
+          >
             <input
               id="color-{color.name}"
               aria-label="{ordinal(color)} color"
