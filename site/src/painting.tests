@@ -270,6 +270,8 @@ test "on a phone the fields fit, and a refusal moves none of them" {
 
   expect paints(tab)[0] == "#7B3294" and not tab.overflows_horizontally(css(".color-fields"))
   expect not fields.any(field => tab.overflows_horizontally(field))
+  expect tab.bounding_boxes(css(".sample")).map(sample => sample.width)
+    == fields.map(field => tab.bounding_box(field).width)
   tab.tap("Reset colors")
   expect paints(tab) == today
 }

@@ -58,13 +58,9 @@ pub view ColorFields() {
     </p>
     <div class="fields">
       for color in Color.all {
-        <label>
-          <span class="sample {color.name}" class.outlined={painting.is_faint(color)}></span>
-          <OwnUndo
-            id="color-{color.name}"
-            text={text_in(color)}
-            on.restore={set_text(color, value)}
-          >
+        <OwnUndo id="color-{color.name}" text={text_in(color)} on.restore={set_text(color, value)}>
+          <label>
+            <span class="sample {color.name}" class.outlined={painting.is_faint(color)}></span>
             <input
               id="color-{color.name}"
               aria-label="{ordinal(color)} color"
@@ -79,8 +75,8 @@ pub view ColorFields() {
               on.keydown.enter={apply(color)}
               on.blur={apply(color)}
             />
-          </OwnUndo>
-        </label>
+          </label>
+        </OwnUndo>
       }
     </div>
     <button class="small" on.click={reset()}>"Reset colors"</button>
