@@ -29,6 +29,6 @@ h2 { font-family: var(--font-heading) }
 
 /* In one column a toast could cover a warning, so the toasts keep to the other half of the window. */
 @media (width < 62rem) {
-  .app:has(.urgent) .toasts { max-height: calc(50dvh - 4rem); overflow-y: auto }
+  .app:has(.urgent) .toasts { max-height: calc(50dvh - 4rem) !important; overflow-y: auto }
   .app:has(.urgent.low) .toasts { --toasts-inset: 1rem 1rem auto auto }
 }

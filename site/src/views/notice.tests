@@ -118,6 +118,17 @@ test "in any window, a cut is in view from the middle of its drag on, and the dr
   }
 }
 
+test "however many toasts there are, they leave a warning in the middle of a small window clear" {
+  set_time_limit(120s)
+  tab = open_in(Viewport { width: 320, height: 360 })
+  tab.visit("/#damaged")
+  tab.store(:local, "colors", "damaged")
+  tab.press_in("Crossing 1", "enter")
+  scroll(tab, top_of(tab, ".readout") - each(210.0, 240.0))
+  expect tab.count(css(".toast")) == 2
+  expect not tab.bounding_box(css(".toasts")).overlaps(tab.bounding_box(css(".notice")))
+}
+
 test "a drag can begin beneath a warning" {
   set_time_limit(120s)
   tab = open_in(Viewport { width: 960, height: 740 })
