@@ -1,5 +1,7 @@
 import test_tabs { BrowserTab, css, open_tab, wait }
-import ./screen { code, drag, figures, headline, move_to, plain_hint, point, pull, too_close }
+import ./screen {
+  code, drag, figures, headline, link_of_forty, move_to, plain_hint, point, pull, too_close,
+}
 
 with test_tabs
 
@@ -230,5 +232,29 @@ test "Undo and Redo go on while their keys are held" {
     for _ in 0..2 { tab.key_repeat("z") }
     tab.key_up("z")
     expect tab.is_disabled(last)
+  }
+}
+
+test "a curve of 80 points takes no more" {
+  set_time_limit(120s)
+  tab = open_tab("/#{link_of_forty}")
+  before = tab.address()
+  tab.press_in("Point 1", "i")
+  expect tab.is_visible("A curve can't have more than 80 points.")
+  expect tab.count(css(".handle")) == 80 and tab.address() == before
+}
+
+test "U has the next strand pulled under, and a held S switches Solid rope at each repeat" {
+  tab = open_tab("/")
+  tab.click("Unknot")
+  tab.press("u")
+  expect tab.attribute("Pull under", "aria-pressed") == "true"
+  drag(tab, [(450, 100), (450, 630)])
+  expect code(tab) == "U1- O1- O2+ U2+"
+  tab.key_down("s")
+  expect tab.is_checked("Solid rope")
+  for is_solid in [false, true] {
+    tab.key_repeat("s")
+    expect tab.is_checked("Solid rope") == is_solid
   }
 }

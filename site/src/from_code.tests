@@ -98,6 +98,13 @@ const disagree = "The parts of this code don't agree."
 const refusals: List<(Text, Text)> = [
   ("", "The box is empty. Type or paste a Gauss, DT or PD code."),
   ("O1+ U2+ X3+", "Can't read “X3+”. Each pass is O or U, a number from 1 to 999, and + or −."),
+  (
+    "trefoil",
+    "Can't read “trefoil”. A code looks like O1+ U1+, or DT[4, 6, 2], or PD[X[1,2,2,1]].",
+  ),
+  ("DT[4, 6, 2] 8", "Can't read “8”. The code has already ended there."),
+  ("4 6 O1+", "Can't read “O1+”. A DT code is a list of even numbers."),
+  ("PD[X[1,2,2]]", "Can't read “X[1,2,2]”. Each entry of a PD code is four edges in brackets."),
   ("DT[4, 6, 2", "Can't read “DT[”. Its bracket is never closed."),
   (kinks(41), "This code has over 40 crossings. It has 41."),
   ("O1+ U2+ O3+ U1+ O2+", "{disagree} Crossing 3 has to appear twice, once over and once under."),
@@ -106,6 +113,10 @@ const refusals: List<(Text, Text)> = [
   ("DT[4, 7, 2]", "{disagree} 7 isn't an even number from ±2 to ±6."),
   ("[[0,1,1,0]]", "{disagree} Edge 0 isn't among those numbered from 1 to 2."),
   ("[[2,1,1,1]]", "{disagree} Edge 2 has to appear exactly twice."),
+  (
+    "[[2,4,1,5],[3,1,4,6],[5,3,6,2]]",
+    "{disagree} Edge 2 runs on into edge 1, but edges have to be numbered along the curve.",
+  ),
   ("PD[X[4,1,3,2], X[2,3,1,4]]", "This code describes several loops. A knot has only one."),
   ("O1+ O2+ U1+ U2+", impossible),
   ("O1+ U2+ O3- U1+ O2+ U3-", impossible),
@@ -231,4 +242,13 @@ test "a search is dropped if the text or the drawing changes first, or Compare i
 
   wait(10s)
   expect figures(tab)[0] == "3" and not shown(tab).starts_with("Draw")
+}
+
+test "a knot that's not in the list of names still gets its invariants" {
+  set_time_limit(120s)
+  tab = open_box()
+  _ = drawn(tab, "DT[10, 12, 14, 16, 18, 2, 4, 6, 8]")
+  expect figures(tab) == ["9", "+9", "Yes"]
+  expect tab.texts(css(".facts dd"))
+    == ["9", "t⁴ + t⁶ − t⁷ + t⁸ − t⁹ + t¹⁰ − t¹¹ + t¹² − t¹³", "No knot in this page's short list"]
 }

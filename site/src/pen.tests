@@ -1,5 +1,5 @@
-import test_tabs { css, open_tab }
-import ./screen { drag, figures, headline, move_to, plain_hint, pull }
+import test_tabs { css, open_tab, wait }
+import ./screen { code, drag, figures, headline, move_to, plain_hint, pull }
 
 with test_tabs
 
@@ -35,4 +35,30 @@ test "Escape abandons a stroke" {
   move_to(tab, 450, 250)
   tab.pointer_up()
   expect tab.is_disabled("Undo") and tab.count(css(".ink")) == 0
+}
+
+test "a link or Undo puts the pen away just when it changes the drawing" {
+  tab = open_tab("/")
+  tab.click("Draw")
+  tab.visit("/#34~250.430_650.230_650.430_250.230~-1")
+  expect headline(tab) == plain_hint and code(tab) == "U1- O1-"
+  tab.click("Draw")
+  tab.visit("/#250.430_650.230_650.430_250.230~-1")
+  expect headline(tab) == "Draw a loop in one stroke."
+  tab.press("ctrl+z")
+  expect headline(tab) == plain_hint and code(tab) == "O1+ U2+ O3+ U1+ O2+ U3+"
+}
+
+test "Draw it puts the pen away, even if the drawing is the same" {
+  tab = open_tab("/")
+  tab.click("From a code")
+  tab.type("Gauss, DT or PD code", "4 6 8 2")
+  tab.click("Draw it")
+  wait(1s)
+  before = tab.address()
+  tab.click("Draw")
+  expect headline(tab) == "Draw a loop in one stroke."
+  tab.click("Draw it")
+  wait(1s)
+  expect headline(tab) == plain_hint and tab.address() == before and figures(tab)[0] == "4"
 }

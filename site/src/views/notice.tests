@@ -1,4 +1,4 @@
-import test_tabs { BoundingBox, BrowserTab, css, open_blank_tab }
+import test_tabs { BoundingBox, BrowserTab, css, open_blank_tab, open_tab }
 import ../screen { drag, headline, move_to, point, pull }
 
 with test_tabs
@@ -171,4 +171,16 @@ test "a tap on a warning doesn't reach the list beneath it" {
   tab.finger_down(css(".notice"), button.x + 10.0 - warning.x, 3.0)
   tab.finger_up()
   expect headline(tab) == no_longer
+}
+
+test "the line names a drag's moves, or says why there's no code" {
+  tab = open_tab("/")
+  drag(tab, [(730, 397), (150, 200)])
+  expect tab.texts(css(".notice p")) == ["Reidemeister moves I, II, III. It's still the same knot."]
+  tab.click("Trefoil")
+  drag(tab, [(450, 250), (450, 72)])
+  expect tab.texts(css(".notice p"))
+    == ["Tangency. Pull the two strands apart, or push them right across each other."]
+  expect tab.texts(css(".no-code h2")) == ["No code for this drawing"]
+  expect tab.has_text(css(".no-code p"), "The picture can't be read at 3 circled places.")
 }
