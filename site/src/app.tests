@@ -1,5 +1,5 @@
 import test_tabs { css, open_tab }
-import ./screen { code, colors, figures, headline, plain_hint }
+import ./testing/screen { code, colors, figures, headline, plain_hint }
 
 with test_tabs
 

@@ -1,5 +1,5 @@
 import test_tabs { BrowserTab, css, open_tab, wait }
-import ./screen {
+import ./testing/screen {
   code, drag, figures, headline, link_of_forty, move_to, plain_hint, point, pull, too_close,
 }
 

@@ -1,7 +1,7 @@
 import random
 import test_tabs { BrowserTab, css, open_tab, wait }
 import ./drawing/picture { Picture, Spot, Stroke, spots_in }
-import ./screen { code, drag, figures, headline, link_a, link_b, plain_hint, point, pull }
+import ./testing/screen { code, drag, figures, headline, link_a, link_b, plain_hint, point, pull }
 
 with test_tabs
 

@@ -1,7 +1,6 @@
 import test_tabs { BrowserTab, css, open_tab, wait }
-import ./knot/given { conway_dowker, conway_gauss, kinks }
-import ./layout/search { nest }
-import ./screen {
+import ./testing/codes { conway_dowker, conway_gauss, kinks, nest }
+import ./testing/screen {
   choose_earlier, code, count_earlier, drag, figures, headline, link_of_forty, plain_hint,
 }
 

@@ -1,7 +1,7 @@
 import test_tabs { BrowserTab, css, open_blank_tab, open_tab }
-import ./drawing/export { fingerprint, picture_in_svg, picture_in_tikz }
 import ./drawing/picture { Stroke, spots_in }
-import ./screen { code, count_earlier, figures, headline, plain_hint }
+import ./testing/ink { fingerprint, picture_in_svg, picture_in_tikz }
+import ./testing/screen { code, count_earlier, figures, headline, plain_hint }
 
 with test_tabs
 

@@ -1,5 +1,5 @@
 import test_tabs { css, open_tab, wait }
-import ./screen { code, drag, figures, headline, move_to, plain_hint, pull }
+import ./testing/screen { code, drag, figures, headline, move_to, plain_hint, pull }
 
 with test_tabs
 

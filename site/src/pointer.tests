@@ -1,5 +1,5 @@
 import test_tabs { css, open_tab, wait }
-import ./screen { code, colors, drag, figures, headline, move_to, point, pull, too_close }
+import ./testing/screen { code, colors, drag, figures, headline, move_to, point, pull, too_close }
 
 with test_tabs
 

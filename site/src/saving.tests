@@ -1,6 +1,8 @@
 import random
 import test_tabs { BrowserTab, css, open_blank_tab, open_tab, wait }
-import ./screen { choose_earlier, code, count_earlier, drag, headline, link_a, plain_hint, point }
+import ./testing/screen {
+  choose_earlier, code, count_earlier, drag, headline, link_a, plain_hint, point,
+}
 
 with test_tabs
 

@@ -1,6 +1,6 @@
 import test_tabs { css, open_tab }
-import ./drawing/export { picture_in_svg }
-import ./screen { code }
+import ./testing/ink { picture_in_svg }
+import ./testing/screen { code }
 
 with test_tabs
 

@@ -1,4 +1,4 @@
-import ../geometry/shapes
+import ../testing/shapes
 
 fn code(diagram: Diagram) -> Text { Code(diagram.crossings).text() }
 

@@ -1,5 +1,5 @@
-import ../geometry/shapes
 import ../geometry/sheet
+import ../testing/shapes
 
 fn outcome(points: List<sheet.Point>) -> Outcome { Outcome { diagram: Diagram(points) } }
 

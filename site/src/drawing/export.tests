@@ -1,12 +1,10 @@
-import codec
-import sha256
-import ../geometry/shapes
 import ../geometry/sheet { Point }
-import ../screen { link_a, link_b }
+import ../testing/ink { between, fingerprint, picture_in_svg, picture_in_tikz }
+import ../testing/screen { link_a, link_b }
+import ../testing/shapes
 import ./examples { Example }
 import ./labels
 import ./link
-import ./picture { Picture, Spot, Stroke, spots_in }
 import ./reshape
 
 expect svg(Example.unknot.diagram(), Style {}, Scheme()).contains(`viewBox="180 60 540 540"`)
@@ -26,49 +24,6 @@ test "TikZ has the codes, then a color and a path for each arc, and then the mar
   expect lines.count(line => line.starts_with(`  \draw[strand] (`)) == 3
   expect lines[10] == `  \fill (565.0,110.0) circle[radius=0.8mm];`
   expect lines[12].ends_with(`) {1};`) and lines.size == 16
-}
-
-fn between(text: Str, opening: Str, closing: Str) -> Text {
-  (text.cut_text(opening).1 else panic("{text} has no {opening}")).cut_text(closing).0
-}
-
-pub fn picture_in_svg(file: Str) -> Picture {
-  var seen = Picture {}
-  for line in file.lines() {
-    if line.starts_with("<polyline") {
-      spots = spots_in(between(line, "points='", "'"))
-      seen.strokes.push(Stroke { spots, color: between(line, "stroke='#", "'") })
-    } else if line.starts_with("<polygon") {
-      seen.arrow = spots_in(between(line, "points='", "'"))
-    } else if line.starts_with("<circle") {
-      seen.dots += spots_in("{between(line, "cx='", "'")},{between(line, "cy='", "'")}")
-    } else if line.starts_with("<text") {
-      base = spots_in("{between(line, " x='", "'")},{between(line, " y='", "'")}")[0]
-      seen.numbers.push((between(line, ">", "<"), Spot { ..base, y: base.y - 7.0 }))
-    }
-  }
-
-  seen
-}
-
-pub fn picture_in_tikz(file: Str) -> Picture {
-  var seen = Picture {}, color = ""
-  for line in file.lines() {
-    spots = line.split('(').list()[1..].flat_map(part => spots_in(part.cut(')').0))
-    if line.contains(`\definecolor`) {
-      color = between(line, `{HTML}{`, `}`)
-    } else if line.contains(`\draw`) {
-      seen.strokes.push(Stroke { spots, color })
-    } else if line.contains("cycle") {
-      seen.arrow = spots
-    } else if line.contains("circle") {
-      seen.dots += spots
-    } else if line.contains(`\node`) {
-      seen.numbers.push((between(line, `{`, `}`), spots[0]))
-    }
-  }
-
-  seen
 }
 
 // A reader can't see a number that had no room, but still finds that crossing's passes and sign.
@@ -104,8 +59,6 @@ test "with no colors chosen, the files are byte for byte as they always were" {
   expect fingerprint(svg(trefoil, Style {}, Scheme())) == "1ba288f4849b907f"
   expect fingerprint(tikz(trefoil, Style {}, Scheme())) == "111f61e2b189052c"
 }
-
-pub fn fingerprint(file: Str) -> Text { codec.hex(sha256.sha256(file)[..8]) }
 
 test "a scheme replaces just the three values in a file, even with each other" {
   var scheme = Scheme()

@@ -1,5 +1,5 @@
-import ../geometry/shapes
 import ../knot/crossings { Crossing }
+import ../testing/shapes
 import ./reading { Reading }
 
 test "a loop with no crossings is one closed arc" {

@@ -1,4 +1,4 @@
-import ../geometry/shapes
+import ../testing/shapes
 import ./reading { Reading }
 
 // A trefoil drawn by a shaky hand, which stops after this many degrees of the 360.

@@ -1,5 +1,5 @@
-import ../geometry/shapes
 import ../geometry/sheet { Point }
+import ../testing/shapes
 import ./examples { Example }
 import ./reading { Reading }
 import ./reshape { Rope }

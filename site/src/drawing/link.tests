@@ -1,5 +1,5 @@
-import ../geometry/shapes
 import ../knot/gauss { Code }
+import ../testing/shapes
 import ./reshape { Rope }
 
 const bow_tie = "250.430_650.230_650.430_250.230"

@@ -1,4 +1,4 @@
-import ../geometry/shapes
+import ../testing/shapes
 
 expect Reading(Diagram(shapes.trefoil)).is_colorable() == true
 expect Reading(Diagram(shapes.trefoil).flipped([2])).is_colorable() == false

@@ -1,9 +1,9 @@
-import ../geometry/shapes
 import ../geometry/vector { Vector }
 import ../knot/coloring
 import ../knot/gauss { Code }
 import ../knot/jones
 import ../knot/moves { Move }
+import ../testing/shapes
 import ./link
 import ./reading { Reading }
 

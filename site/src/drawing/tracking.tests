@@ -1,8 +1,8 @@
 import ../geometry/meetings
-import ../geometry/shapes
 import ../geometry/sheet { Point }
 import ../geometry/spline { spans_through }
 import ../knot/jones
+import ../testing/shapes
 import ./examples { Example }
 import ./reshape { Rope, move_point }
 

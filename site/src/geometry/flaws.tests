@@ -1,5 +1,5 @@
+import ../testing/shapes
 import ./sheet { Point }
-import ./shapes
 import ./spline
 
 fn flaws_of(points: [Point]) -> List<Flaw> {

@@ -1,5 +1,5 @@
+import ../testing/codes { braid }
 import ./jones
-import ./samples { braid }
 
 fn name_of(word: [Int]) -> Text? { name_for(try jones.of(braid(word))) }
 

@@ -1,4 +1,4 @@
-import ./samples { Letter, braid, code_of, knotted }
+import ../testing/codes { Letter, braid, code_of, knotted }
 
 const trefoil = "O1+ U2+ O3+ U1+ O2+ U3+"
 

@@ -1,6 +1,6 @@
-import ./given { conway_dowker, conway_gauss, text_of }
-import ./route { random_route }
-import ./samples { code_of }
+import ../testing/codes { code_of, conway_dowker, conway_gauss, text_of }
+import ../testing/routes { random_route }
+import ./given
 
 fn with_trefoil(text: Str) -> Verdict {
   compare(given.read(text), code_of("O1+ U2+ O3+ U1+ O2+ U3+"))

@@ -1,21 +1,5 @@
+import ../testing/codes { Letter, code_of, conway_dowker, conway_gauss, kinks, knotted, text_of }
 import ./notations
-import ./samples { Letter, code_of, knotted }
-
-pub fn text_of(symbols: [Symbol]) -> Text {
-  symbols
-    .map(
-      it => "{if it.is_over { "O" } else { "U" }}{it.number}{if it.is_positive { "+" } else { "-" }}"
-    )
-    .join(" ")
-}
-
-pub const conway_dowker = "4 8 12 2 -16 -18 6 -20 -22 -14 -10"
-
-pub const conway_gauss =
-  "O1+ U2+ O3+ U1+ O4- U5- O2+ U3+ U6+ O7- U8- U4- O5- O9- U10- O6+ U11+ O8- U9- O10- U7- O11+"
-
-// "O1+ U1+ O2+ U2+" and so on.
-pub fn kinks(count: Size) -> Text { List.filled_by(count, i => "O{i + 1}+ U{i + 1}+").join(" ") }
 
 fn gauss_for(text: Str) -> Text { text_of(read(text).route.symbols) }
 

@@ -1,5 +1,5 @@
+import ../testing/codes { Letter, braid, code_of, knotted }
 import ./coloring
-import ./samples { Letter, braid, code_of, knotted }
 
 expect of(code_of(each("", "O1+ U1+", "U1- O1-", "O1+ O2- U2- U1+")))?.text() == "1"
 expect of(braid([1, 1, 1]))?.text() == "t + t³ − t⁴"

@@ -1,4 +1,4 @@
-import ./samples { code_of }
+import ../testing/codes { code_of }
 
 const trefoil = "O1+ U2+ O3+ U1+ O2+ U3+"
 

@@ -1,4 +1,4 @@
-import ./samples { Letter, code_of, knotted }
+import ../testing/codes { Letter, code_of, knotted }
 
 test "the trefoil and the figure-eight get the Knot Atlas's codes" {
   trefoil = code_of("U1- O3- U2- O1- U3- O2-")

@@ -1,12 +1,13 @@
 import ../drawing/examples { Example }
-import ../drawing/export { Style, picture_in_svg }
+import ../drawing/export { Style }
 import ../drawing/link
 import ../drawing/scheme { Scheme }
-import ../geometry/shapes
 import ../knot/gauss { Code }
-import ../knot/given { conway_dowker, kinks, text_of }
 import ../knot/notations
-import ../knot/route { pairings, random_route, routes_with }
+import ../testing/codes { conway_dowker, kinks, nest, text_of }
+import ../testing/ink { picture_in_svg }
+import ../testing/routes { pairings, random_route, routes_with }
+import ../testing/shapes
 
 fn drawn_from(text: Str) -> Diagram {
   diagram_for(given.read(text)) else panic("{text} wasn't drawn")
@@ -15,11 +16,6 @@ fn drawn_from(text: Str) -> Diagram {
 // The Gauss code that someone would read off the ink, with each number printed.
 fn seen_in(drawn: Diagram) -> Text {
   picture_in_svg(export.svg(drawn, Style {}, Scheme())).findings().gauss
-}
-
-// "O1+ O2+" and so on, and then back down to "U1+". Each loop lies inside the one before.
-pub fn nest(count: Size) -> Text {
-  (List.filled_by(count, i => "O{i + 1}+") + List.filled_by(count, i => "U{count - i}+")).join(" ")
 }
 
 test "the ticket's knots are drawn with their codes, and with room" {

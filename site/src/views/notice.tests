@@ -1,5 +1,5 @@
 import test_tabs { BoundingBox, BrowserTab, css, open_blank_tab, open_tab }
-import ../screen { drag, headline, move_to, point, pull }
+import ../testing/screen { drag, headline, move_to, point, pull }
 
 with test_tabs
 

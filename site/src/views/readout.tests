@@ -1,5 +1,5 @@
 import test_tabs { BrowserTab, css, open_blank_tab, open_tab }
-import ../screen { code, drag, headline, link_of_forty }
+import ../testing/screen { code, drag, headline, link_of_forty }
 
 with test_tabs
 

@@ -1,6 +1,6 @@
 // Control points for the tests.
 import random
-import ./sheet { Point }
+import ../geometry/sheet { Point }
 
 // A loop whose top and bottom are `width` apart at (450, 330). If that's negative, they cross
 // twice. The top of the waist is the point whose index is 2.

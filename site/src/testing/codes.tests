@@ -2,8 +2,31 @@
 import ../geometry/curve { Place }
 import ../geometry/meetings { Meeting }
 import ../geometry/vector { Vector }
-import ./crossings { Crossing, Crossings }
-import ./gauss { Code, Pass }
+import ../knot/crossings { Crossing, Crossings }
+import ../knot/gauss { Code, Pass, Symbol }
+
+// Conway's knot has 11 crossings and no symmetry.
+pub const conway_dowker = "4 8 12 2 -16 -18 6 -20 -22 -14 -10"
+
+pub const conway_gauss =
+  "O1+ U2+ O3+ U1+ O4- U5- O2+ U3+ U6+ O7- U8- U4- O5- O9- U10- O6+ U11+ O8- U9- O10- U7- O11+"
+
+// "O1+ U1+ O2+ U2+" and so on.
+pub fn kinks(count: Size) -> Text { List.filled_by(count, i => "O{i + 1}+ U{i + 1}+").join(" ") }
+
+// "O1+ O2+" and so on, and then back down to "U1+". Each loop lies inside the one before.
+pub fn nest(count: Size) -> Text {
+  (List.filled_by(count, i => "O{i + 1}+") + List.filled_by(count, i => "U{count - i}+")).join(" ")
+}
+
+// Writes a code such as "O1+ U1+".
+pub fn text_of(symbols: [Symbol]) -> Text {
+  symbols
+    .map(
+      it => "{if it.is_over { "O" } else { "U" }}{it.number}{if it.is_positive { "+" } else { "-" }}"
+    )
+    .join(" ")
+}
 
 // Reads a code such as "O1+ U1+".
 pub fn code_of(text: Str) -> Code {
