@@ -1,11 +1,13 @@
 import test_tabs { css, open_tab }
-import ./testing/screen { code, colors, figures, headline, plain_hint }
+import ./testing/knots { flipped_trefoil_gauss, trefoil_gauss }
+import ./testing/screen { code, colors, figures, headline }
+import ./testing/words { no_longer_colorable, now_colorable, plain_hint }
 
 with test_tabs
 
 test "the page opens on a right-handed trefoil in three colors" {
   tab = open_tab("/")
-  expect code(tab) == "O1+ U2+ O3+ U1+ O2+ U3+"
+  expect code(tab) == trefoil_gauss
   expect figures(tab) == ["3", "+3", "Yes"]
   expect colors(tab) == [1, 1, 1]
 }
@@ -13,7 +15,7 @@ test "the page opens on a right-handed trefoil in three colors" {
 test "clicking a crossing puts the other strand on top, and so does Enter" {
   tab = open_tab("/")
   tab.click("Crossing 2")
-  expect code(tab) == "O1+ O2- O3+ U1+ U2- U3+"
+  expect code(tab) == flipped_trefoil_gauss
   expect figures(tab) == ["3", "+1", "No"]
   expect colors(tab) == [0, 0, 0]
   tab.press_in("Crossing 1", "enter")
@@ -25,13 +27,13 @@ test "an edit is warned of just when it changes the answer" {
   tab = open_tab("/")
   expect headline(tab) == plain_hint
   tab.click("Crossing 1")
-  expect headline(tab) == "No longer three-colorable."
+  expect headline(tab) == no_longer_colorable
   tab.click("Crossing 2")
   expect headline(tab) == plain_hint
   tab.click("Crossing 3")
-  expect headline(tab) == "Now three-colorable."
+  expect headline(tab) == now_colorable
   tab.click("Undo that")
-  expect figures(tab) == ["3", "−1", "No"] and headline(tab) == "No longer three-colorable."
+  expect figures(tab) == ["3", "−1", "No"] and headline(tab) == no_longer_colorable
 }
 
 test "opening an example is no edit, so it brings no warning" {

@@ -1,11 +1,10 @@
 import test_tabs { BrowserTab, css, open_tab, wait }
-import ./testing/screen {
-  code, drag, figures, headline, link_of_forty, move_to, plain_hint, point, pull, too_close,
-}
+import ./testing/knots { trefoil_gauss }
+import ./testing/links { link_of_forty }
+import ./testing/screen { code, drag, figures, headline, move_to, point, pull }
+import ./testing/words { no_longer_colorable, now_colorable, plain_hint, rope_was_cut, too_close }
 
 with test_tabs
-
-const trefoil = "O1+ U2+ O3+ U1+ O2+ U3+"
 
 fn choose(tab: BrowserTab, item: Str) {
   tab.click("Edit")
@@ -27,7 +26,7 @@ test "making a drawing alternate can change the answer" {
   tab = open_tab("/")
   tab.click("Flip 2")
   tab.press("a")
-  expect code(tab) == trefoil and headline(tab) == "Now three-colorable."
+  expect code(tab) == trefoil_gauss and headline(tab) == now_colorable
 }
 
 test "the keyboard moves, adds and removes points, and chooses the start" {
@@ -58,7 +57,7 @@ test "a cut that's made with the arrow keys is reported" {
   tab = open_tab("/")
   tab.click("Figure-eight")
   for _ in 0..16 { tab.press_in("Point 6", "up") }
-  expect figures(tab) == ["2", "+2", "No"] and headline(tab) == "The rope passed through itself."
+  expect figures(tab) == ["2", "+2", "No"] and headline(tab) == rope_was_cut
 }
 
 test "the last three points can't be removed" {
@@ -87,9 +86,9 @@ test "a key that was already down when a point got the focus makes an edit like 
   tab.focus("Point 5")
   for _ in 0..22 { tab.key_repeat("up") }
   tab.key_up("up")
-  expect code(tab) == "U2+ O2+" and headline(tab) == "No longer three-colorable."
+  expect code(tab) == "U2+ O2+" and headline(tab) == no_longer_colorable
   tab.click("Undo")
-  expect code(tab) == trefoil and tab.is_disabled("Undo")
+  expect code(tab) == trefoil_gauss and tab.is_disabled("Undo")
 }
 
 test "whatever happens while a key is held, its later repeats are a step of their own" {
@@ -139,7 +138,7 @@ test "a solid rope catches where a clasp would come apart" {
   pull(tab, [(450, 250), (450, 30)])
   expect headline(tab) == "The rope is caught." and point(tab, 5) != "450,30"
   move_to(tab, 450, 200)
-  expect code(tab) == trefoil and headline(tab) == plain_hint
+  expect code(tab) == trefoil_gauss and headline(tab) == plain_hint
 }
 
 test "the puzzle makes the rope solid, and a strand that only lies on top still comes free" {
@@ -177,7 +176,7 @@ test "holding I adds one point, as one step for Undo" {
   }
 
   tab.key_up("i")
-  expect point(tab, 4) == "189,518" and code(tab) == trefoil
+  expect point(tab, 4) == "189,518" and code(tab) == trefoil_gauss
   tab.click("Undo")
   expect tab.count(css(".handle")) == 9 and tab.is_disabled("Undo")
 }
@@ -197,7 +196,7 @@ test "a point that would lie within 5 units of its neighbor is refused, by key o
     tab.click("Dismiss")
   }
 
-  expect tab.count(css(".handle")) == 14 and code(tab) == trefoil
+  expect tab.count(css(".handle")) == 14 and code(tab) == trefoil_gauss
   for _ in 0..5 { tab.click("Undo") }
   expect tab.address() == before and tab.is_disabled("Undo")
 }

@@ -1,7 +1,9 @@
 import random
 import test_tabs { BrowserTab, css, open_tab, wait }
 import ./drawing/picture { Picture, Spot, Stroke, spots_in }
-import ./testing/screen { code, drag, figures, headline, link_a, link_b, plain_hint, point, pull }
+import ./testing/links { link_with_2_hemmed_in, link_with_3_hemmed_in }
+import ./testing/screen { code, drag, figures, headline, point, pull }
+import ./testing/words { no_longer_colorable, now_colorable, plain_hint, rope_was_cut }
 
 with test_tabs
 
@@ -77,8 +79,7 @@ test "through any edits, the readout is that of the picture, and each new answer
     answer = expect_true_readout(tab)
     if answer is not none { codes += 1 }
     if answer is some(is_colored) and answer != last_answer {
-      expect headline(tab)
-        == if is_colored { "Now three-colorable." } else { "No longer three-colorable." }
+      expect headline(tab) == if is_colored { now_colorable } else { no_longer_colorable }
       (last_answer, warnings) = (answer, warnings + 1)
     } else {
       expect not headline(tab).contains("colorable")
@@ -90,8 +91,8 @@ test "through any edits, the readout is that of the picture, and each new answer
 
 test "no number covers a crossing that's hemmed in" {
   (link, gauss) = each(
-    (link_a, "U1- O2+ U3+ O4- U4- O5+ U2+ O6- U6- O3+ U5+ O1-"),
-    (link_b, "O1+ U2+ O3- U4- O5- U6- O2+ U1+ O6- U5- O4- U3-"),
+    (link_with_3_hemmed_in, "U1- O2+ U3+ O4- U4- O5+ U2+ O6- U6- O3+ U5+ O1-"),
+    (link_with_2_hemmed_in, "O1+ U2+ O3- U4- O5- U6- O2+ U1+ O6- U5- O4- U3-"),
   )
   tab = open_tab("/#{link}")
   expect code(tab) == gauss and tab.count(css("tbody strong")) == 6
@@ -103,10 +104,6 @@ test "no number covers a crossing that's hemmed in" {
     }
   }
 }
-
-const now = "Now three-colorable."
-const no_longer = "No longer three-colorable."
-const cut = "The rope passed through itself."
 
 // The headline, and whether it comes with "Undo that".
 fn notice(tab: BrowserTab) -> (Text, Bool) { (headline(tab), tab.is_visible("Undo that")) }
@@ -126,23 +123,23 @@ test "Undo and Redo warn when they change the answer, with no button" {
   drag(tab, [(730, 397), (150, 200)])
   expect code(tab) == "O1+ U2+ U4+ O3+ O5- O4+ O6+ U1+ O2+ U6+ U3+ U5-"
   tab.click("Flip 1")
-  expect notice(tab) == (no_longer, true)
+  expect notice(tab) == (no_longer_colorable, true)
   tab.click("Undo")
-  expect notice(tab) == (now, false)
+  expect notice(tab) == (now_colorable, false)
   tab.click("Redo")
-  expect notice(tab) == (no_longer, false)
+  expect notice(tab) == (no_longer_colorable, false)
 
   // With nothing left to redo, the key does nothing.
   tab.press("ctrl+shift+z")
-  expect notice(tab) == (no_longer, false)
-  expect headlines_after(tab, ["Undo", "Undo", "Redo"]) == [now, plain_hint, plain_hint]
+  expect notice(tab) == (no_longer_colorable, false)
+  expect headlines_after(tab, ["Undo", "Undo", "Redo"]) == [now_colorable, plain_hint, plain_hint]
 }
 
 test "Undo brings back no old warning, and going to another drawing gives none" {
   tab = open_tab("/")
   drag(tab, [(450, 250), (450, 30)])
-  expect headline(tab) == no_longer and code(tab) == "U2+ O2+"
-  expect headlines_after(tab, ["Flip 2", "Undo", "Undo"]) == [plain_hint, plain_hint, now]
+  expect headline(tab) == no_longer_colorable and code(tab) == "U2+ O2+"
+  expect headlines_after(tab, ["Flip 2", "Undo", "Undo"]) == [plain_hint, plain_hint, now_colorable]
   for (button, answer) in [("Figure-eight", "No"), ("Undo", "Yes"), ("Redo", "No")] {
     tab.click(button)
     expect figures(tab)[2] == answer and headline(tab) == plain_hint
@@ -154,10 +151,10 @@ test "Undo that goes back past a pause at a tangency" {
   drag(tab, [(450, 250), (450, 72)])
   expect headline(tab) == "Tangency."
   drag(tab, [(450, 72), (450, 30)])
-  expect notice(tab) == (no_longer, true)
+  expect notice(tab) == (no_longer_colorable, true)
   tab.click("Undo that")
-  expect point(tab, 5) == "450,250" and notice(tab) == (now, false)
-  expect headlines_after(tab, ["Redo", "Redo"]) == ["Tangency.", no_longer]
+  expect point(tab, 5) == "450,250" and notice(tab) == (now_colorable, false)
+  expect headlines_after(tab, ["Redo", "Redo"]) == ["Tangency.", no_longer_colorable]
 }
 
 test "a cut is reported when the code comes back, just if the drawing came by way of it" {
@@ -170,13 +167,13 @@ test "a cut is reported when the code comes back, just if the drawing came by wa
   drag(tab, [(450, 195), (450, pause)])
   expect headlines_after(tab, ["Undo", "Redo"]) == [plain_hint, "Tangency."]
   drag(tab, [(450, pause), (450, 24)])
-  expect headline(tab) == cut
+  expect headline(tab) == rope_was_cut
 
   // This changes nothing, so it makes no step.
   tab.press_in("Point 6", "up")
-  expect headlines_after(tab, ["Undo", "Redo", "Undo"]) == ["Tangency.", cut, "Tangency."]
+  expect headlines_after(tab, ["Undo", "Redo", "Undo"]) == ["Tangency.", rope_was_cut, "Tangency."]
   drag(tab, [(450, pause), (450, 24)])
-  expect headline(tab) == cut
+  expect headline(tab) == rope_was_cut
   drag(tab, [(450, 24), (450, 50)])
   expect headline(tab) == "Tangency."
   expect headlines_after(tab, ["Undo", "Undo", "Undo"]) == [plain_hint, "Tangency.", plain_hint]
@@ -185,9 +182,9 @@ test "a cut is reported when the code comes back, just if the drawing came by wa
 test "taking back a drag that had changed the answer is warned of" {
   tab = open_tab("/")
   pull(tab, [(450, 250), (450, 30)])
-  expect headline(tab) == no_longer
+  expect headline(tab) == no_longer_colorable
   tab.press(each("escape", "ctrl+z"))
-  expect notice(tab) == (now, false)
+  expect notice(tab) == (now_colorable, false)
 }
 
 test "an answer that showed in the middle of a drag is the last one that was shown" {
@@ -196,9 +193,9 @@ test "an answer that showed in the middle of a drag is the last one that was sho
   expect headline(tab) == "Tangency."
   if each(true, false) {
     drag(tab, [(450, 72), (450, 30)])
-    expect figures(tab)[2] == "No" and headline(tab) == cut
+    expect figures(tab)[2] == "No" and headline(tab) == rope_was_cut
   } else {
-    expect headlines_after(tab, ["Undo"]) == [now]
+    expect headlines_after(tab, ["Undo"]) == [now_colorable]
   }
 }
 
@@ -209,7 +206,7 @@ test "Undo that never goes back to another drawing" {
   drag(tab, [(450, 72), (450, 250)])
   expect headlines_after(tab, ["Undo"]) == ["Tangency."]
   drag(tab, [(450, 72), (450, 30)])
-  expect headline(tab) == no_longer
+  expect headline(tab) == no_longer_colorable
   tab.click("Undo that")
   expect tab.address() == sender.address()
 }
@@ -281,12 +278,13 @@ test "through any edits, Undos and Redos, there's a warning just when the answer
 
     (line, has_button) = notice(tab)
     if step.answer is some(answer) and last_answer is some(last) and answer != last {
-      expect line == (if answer == "Yes" { now } else { no_longer }) and has_button != is_return
+      expect line == (if answer == "Yes" { now_colorable } else { no_longer_colorable })
+        and has_button != is_return
       if is_return { undo_warnings += 1 }
     } else if step.answer is none {
       expect ["Tangency.", "Triple crossing.", "Pinched loop.", "Unclear start."].has(line)
     } else if is_return {
-      expect line == plain_hint or (line == cut and before.answer is none)
+      expect line == plain_hint or (line == rope_was_cut and before.answer is none)
     } else {
       expect not line.contains("colorable") and not has_button
     }

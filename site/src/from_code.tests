@@ -1,13 +1,12 @@
 import test_tabs { BrowserTab, css, open_tab, wait }
-import ./testing/codes { conway_dowker, conway_gauss, kinks, nest }
+import ./testing/knots { conway_dowker, conway_gauss, kinks, nest, trefoil_gauss }
+import ./testing/links { link_of_forty }
 import ./testing/screen {
-  choose_earlier, code, count_earlier, drag, figures, headline, link_of_forty, plain_hint,
+  choose_earlier, code, count_earlier, drag, draw_from_code, figures, headline,
 }
+import ./testing/words { code_box, plain_hint }
 
 with test_tabs
-
-const box = "Gauss, DT or PD code"
-const trefoil = "O1+ U2+ O3+ U1+ O2+ U3+"
 
 fn open_box(address: Str = "/") -> BrowserTab {
   tab = open_tab(address)
@@ -18,15 +17,13 @@ fn open_box(address: Str = "/") -> BrowserTab {
 fn shown(tab: BrowserTab) -> Text { tab.texts(css(".answer")).join("") }
 
 fn compared(tab: BrowserTab, typed: Str) -> Text {
-  tab.type(box, typed)
+  tab.type(code_box, typed)
   tab.click("Compare")
   shown(tab)
 }
 
 fn drawn(tab: BrowserTab, typed: Str) -> Text {
-  tab.type(box, typed)
-  tab.click("Draw it")
-  wait(50ms)
+  draw_from_code(tab, typed)
   shown(tab)
 }
 
@@ -47,7 +44,7 @@ test "Compare gives one of three answers, and changes nothing" {
   set_time_limit(120s)
   tab = open_box()
   for (typed, expected) in [
-    (trefoil, matches),
+    (trefoil_gauss, matches),
     ("4 6 2", "{matches} {mirrors}"),
     ("[[6,4,1,3],[4,2,5,1],[2,6,3,5]]", matches),
     ("U5+ O6+ U4+ O5+ U6+ O4+", same),
@@ -55,20 +52,20 @@ test "Compare gives one of three answers, and changes nothing" {
     ("[[1,5,2,4],[3,1,4,6],[5,3,6,2]]", same),
     ("-4 -6 -2", "{same} {mirrors}"),
     ("O1- U2- O3- U1- O2- U3-", different),
-    ("{trefoil} O4+ U4+", different),
+    ("{trefoil_gauss} O4+ U4+", different),
     ("4 6 8 2", "{different} {mirrors}"),
   ] {
     expect compared(tab, typed) == expected
   }
 
-  expect code(tab) == trefoil and tab.is_disabled("Undo") and count_earlier(tab) == 0
+  expect code(tab) == trefoil_gauss and tab.is_disabled("Undo") and count_earlier(tab) == 0
 }
 
 test "Compare says when the drawing has no code, unless the text is refused" {
   tab = open_box()
-  expect compared(tab, trefoil) == matches
+  expect compared(tab, trefoil_gauss) == matches
   drag(tab, [(450, 250), (450, 72)])
-  expect shown(tab) == "" and tab.value(box) == trefoil
+  expect shown(tab) == "" and tab.value(code_box) == trefoil_gauss
   tab.click("Compare")
   expect shown(tab).starts_with("The drawing has no code.")
   expect compared(tab, "O1+ O2+ U1+ U2+") == impossible
@@ -77,13 +74,13 @@ test "Compare says when the drawing has no code, unless the text is refused" {
 test "an answer goes when the text or the drawing changes, and doesn't come back" {
   set_time_limit(120s)
   tab = open_box()
-  expect compared(tab, trefoil) == matches
-  tab.type(box, "{trefoil} ")
+  expect compared(tab, trefoil_gauss) == matches
+  tab.type(code_box, "{trefoil_gauss} ")
   expect shown(tab) == ""
-  tab.type(box, trefoil)
+  tab.type(code_box, trefoil_gauss)
   expect shown(tab) == ""
   for change in ["Crossing 1", "Figure-eight"] {
-    expect compared(tab, trefoil) == matches
+    expect compared(tab, trefoil_gauss) == matches
     tab.click(change)
     expect shown(tab) == ""
     tab.click("Undo")
@@ -126,18 +123,18 @@ test "both buttons refuse a bad code, and the text and the drawing stay" {
   set_time_limit(120s)
   tab = open_box()
   for (typed, expected) in refusals {
-    expect compared(tab, typed) == expected and tab.value(box) == typed
-    expect drawn(tab, "{typed} ") == expected and tab.value(box) == "{typed} "
+    expect compared(tab, typed) == expected and tab.value(code_box) == typed
+    expect drawn(tab, "{typed} ") == expected and tab.value(code_box) == "{typed} "
   }
 
-  expect code(tab) == trefoil and tab.is_disabled("Undo") and count_earlier(tab) == 0
+  expect code(tab) == trefoil_gauss and tab.is_disabled("Undo") and count_earlier(tab) == 0
 }
 
 test "the box has the keys as soon as it's opened, and they set off no shortcut" {
   tab = open_box()
-  expect tab.is_focused(box)
+  expect tab.is_focused(code_box)
   for key in ["d", "u", "s", "m", "a", "r", "n", "x", "backspace"] { tab.press(key) }
-  expect tab.value(box) == "dusmarn" and code(tab) == trefoil and tab.is_disabled("Undo")
+  expect tab.value(code_box) == "dusmarn" and code(tab) == trefoil_gauss and tab.is_disabled("Undo")
   expect tab.attribute("Pull over", "aria-pressed") == "true" and not tab.is_checked("Solid rope")
 }
 
@@ -224,17 +221,18 @@ test "a code of 40 crossings matches its drawing, and is drawn afresh" {
 test "when there's no clear layout, the page says so and changes nothing" {
   set_time_limit(120s)
   tab = open_box()
-  expect drawn(tab, nest(20)).starts_with("Found no clear layout.") and tab.value(box) == nest(20)
-  expect code(tab) == trefoil and tab.is_disabled("Undo") and count_earlier(tab) == 0
+  expect drawn(tab, nest(20)).starts_with("Found no clear layout.")
+    and tab.value(code_box) == nest(20)
+  expect code(tab) == trefoil_gauss and tab.is_disabled("Undo") and count_earlier(tab) == 0
 }
 
 test "a search is dropped if the text or the drawing changes first, or Compare is pressed" {
   tab = open_box()
-  tab.type(box, "4 6 8 2")
+  tab.type(code_box, "4 6 8 2")
   tab.click("Draw it")
   expect shown(tab).starts_with("Drawing…")
   match each(0, 1, 2) {
-    0 => tab.type(box, "4 6 8")
+    0 => tab.type(code_box, "4 6 8")
     1 => tab.click("Crossing 1")
     else => tab.click("Compare")
   }

@@ -1,7 +1,9 @@
 import test_tabs { BrowserTab, css, open_blank_tab, open_tab }
 import ./drawing/picture { Stroke, spots_in }
+import ./testing/knots { trefoil_gauss }
 import ./testing/ink { fingerprint, picture_in_svg, picture_in_tikz }
-import ./testing/screen { code, count_earlier, figures, headline, plain_hint }
+import ./testing/screen { code, count_earlier, figures, headline }
+import ./testing/words { code_box, now_colorable, plain_hint }
 
 with test_tabs
 
@@ -91,7 +93,7 @@ test "a typed value changes one color on Enter, and sets off no shortcut" {
   expect values(tab) == ["#7B3294", "#CF4436", "#DFA012"] and paints(tab) == values(tab)
   expect paints(tab, theme: "dark") == ["#7B3294", "#F0705F", "#F3CB55"]
   expect spoken(tab, 1) == "#7B3294, red, gold"
-  expect code(tab) == "O1+ U2+ O3+ U1+ O2+ U3+" and tab.address() == address
+  expect code(tab) == trefoil_gauss and tab.address() == address
   expect tab.is_disabled("Undo") and headline(tab) == plain_hint and count_earlier(tab) == 0
 }
 
@@ -135,7 +137,7 @@ test "choosing colors clears no warning, and is no step for Undo" {
   before = (tab.address(), code(tab), figures(tab), tab.texts(css(".facts dd")))
   set_mine(tab)
   expect (tab.address(), code(tab), figures(tab), tab.texts(css(".facts dd"))) == before
-  expect headline(tab) == "Now three-colorable."
+  expect headline(tab) == now_colorable
   expect_my_arcs(tab, [2, 2, 1])
   tab.click("Undo")
   expect figures(tab)[2] == "No" and values(tab) == mine
@@ -355,8 +357,6 @@ fn points_of(tab: BrowserTab, selector: Str) -> List<Text?> {
     tab.attribute(css("#sheet :nth-child({index + 1} of {selector})"), "points")
   })
 }
-
-const code_box = "Gauss, DT or PD code"
 
 test "Undo and Redo in the box for a code touch only its own text" {
   set_time_limit(120s)

@@ -1,16 +1,16 @@
 import test_tabs { css, open_tab, wait }
-import ./testing/screen { code, colors, drag, figures, headline, move_to, point, pull, too_close }
+import ./testing/knots { flipped_trefoil_gauss, trefoil_gauss }
+import ./testing/screen { code, colors, drag, figures, headline, move_to, point, pull }
+import ./testing/words { no_longer_colorable, rope_was_cut, too_close }
 
 with test_tabs
-
-const trefoil = "O1+ U2+ O3+ U1+ O2+ U3+"
 
 test "crossings keep their numbers and their choices while a point is dragged" {
   tab = open_tab("/")
   tab.click("Crossing 2")
   before = tab.attribute("Crossing 1", "cy")
   pull(tab, [(730, 397), (780, 400), (860, 250)])
-  expect code(tab) == "O1+ O2- O3+ U1+ U2- U3+" and point(tab, 6) == "860,250"
+  expect code(tab) == flipped_trefoil_gauss and point(tab, 6) == "860,250"
   expect tab.attribute("Crossing 1", "cy") != before
   tab.pointer_up()
   move_to(tab, 700, 100)
@@ -38,7 +38,7 @@ test "pulling a clasp apart is warned of, even with a stop at the tangency" {
   drag(tab, [(450, 250), (450, 72)])
   expect headline(tab) == "Tangency."
   drag(tab, [(450, 72), (450, 30)])
-  expect code(tab) == "U2+ O2+" and headline(tab) == "No longer three-colorable."
+  expect code(tab) == "U2+ O2+" and headline(tab) == no_longer_colorable
 }
 
 test "dragging the rope adds a point, and dragging bare paper does nothing" {
@@ -46,7 +46,7 @@ test "dragging the rope adds a point, and dragging bare paper does nothing" {
   drag(tab, [(50, 50), (565, 110), (500, 200)])
   expect tab.count(css(".handle")) == 9 and point(tab, 1) == "565,110"
   drag(tab, [(618, 190), (700, 150)])
-  expect tab.count(css(".handle")) == 10 and code(tab) == trefoil
+  expect tab.count(css(".handle")) == 10 and code(tab) == trefoil_gauss
 }
 
 test "a point that's dragged off the paper stays on it" {
@@ -60,7 +60,7 @@ test "a double click adds a point to the rope, and another removes it" {
   for count in [10, 9] {
     drag(tab, [(618, 190)])
     drag(tab, [(618, 190)])
-    expect tab.count(css(".handle")) == count and code(tab) == trefoil
+    expect tab.count(css(".handle")) == count and code(tab) == trefoil_gauss
     wait(1s)
   }
 }
@@ -85,7 +85,7 @@ test "a cut is reported even when the answer stays the same" {
   tab = open_tab("/")
   tab.click("Figure-eight")
   drag(tab, [(450, 195), (450, 24)])
-  expect figures(tab)[2] == "No" and headline(tab) == "The rope passed through itself."
+  expect figures(tab)[2] == "No" and headline(tab) == rope_was_cut
 }
 
 test "a cut is reported when the code comes back, if the drag stopped at the tangency" {
@@ -94,7 +94,7 @@ test "a cut is reported when the code comes back, if the drag stopped at the tan
   drag(tab, [(450, 195), (450, 50)])
   expect headline(tab) == "Tangency."
   drag(tab, [(450, 50), (450, 24)])
-  expect figures(tab) == ["2", "+2", "No"] and headline(tab) == "The rope passed through itself."
+  expect figures(tab) == ["2", "+2", "No"] and headline(tab) == rope_was_cut
 }
 
 test "each number is drawn beside its own crossing" {
@@ -111,7 +111,7 @@ test "each number is drawn beside its own crossing" {
 test "a warning lasts while the drag goes on" {
   tab = open_tab("/")
   drag(tab, [(450, 250), (450, 40), (455, 30)])
-  expect headline(tab) == "No longer three-colorable."
+  expect headline(tab) == no_longer_colorable
 }
 
 test "a drag's moves are remembered from its start" {
@@ -140,5 +140,5 @@ test "neither a drag nor a double click adds a point within 5 units of another" 
   }
 
   expect tab.address() == before and tab.is_visible(too_close)
-  expect headline(tab) == "No longer three-colorable." and tab.is_enabled("Redo")
+  expect headline(tab) == no_longer_colorable and tab.is_enabled("Redo")
 }

@@ -1,52 +1,54 @@
 import random
 import test_tabs { BrowserTab, css, open_blank_tab, open_tab, wait }
+import ./testing/knots { flipped_trefoil_gauss, trefoil_gauss }
+import ./testing/links { bow_tie_link, bow_tie_points, link_with_3_hemmed_in }
 import ./testing/screen {
-  choose_earlier, code, count_earlier, drag, headline, link_a, plain_hint, point,
+  bow_tie_stroke, choose_earlier, code, count_earlier, drag, draw_from_code, headline, point,
 }
+import ./testing/words { damaged_link, plain_hint }
 
 with test_tabs
 
-const bow_tie = "/#250.430_650.230_650.430_250.230~-7"
-const trefoil = "O1+ U2+ O3+ U1+ O2+ U3+"
-const flipped = "O1+ O2- O3+ U1+ U2- U3+"
+// The bow tie, with its crossing numbered 7, in a link that has no length.
+const colleagues_link = "{bow_tie_points}~-7"
 
 test "a drawing outlasts a reload, and its address shows it to someone else" {
   tab = open_tab("/")
   tab.click("Flip 2")
   tab.reload()
-  expect code(tab) == flipped and tab.is_disabled("Undo")
-  expect code(open_tab("/")) == flipped
-  expect code(open_tab(tab.address(), browser: "colleague")) == flipped
+  expect code(tab) == flipped_trefoil_gauss and tab.is_disabled("Undo")
+  expect code(open_tab("/")) == flipped_trefoil_gauss
+  expect code(open_tab(tab.address(), browser: "colleague")) == flipped_trefoil_gauss
 }
 
 test "looking at a link leaves one's own drawing alone" {
   own = open_tab("/")
   own.click("Flip 2")
-  linked = open_tab(bow_tie)
-  expect code(linked) == "U7- O7-" and code(open_tab("/")) == flipped
+  linked = open_tab("/#{colleagues_link}")
+  expect code(linked) == "U7- O7-" and code(open_tab("/")) == flipped_trefoil_gauss
   linked.click("Flip 7")
   own.reload()
-  expect code(own) == flipped and code(linked) == "O7+ U7+"
+  expect code(own) == flipped_trefoil_gauss and code(linked) == "O7+ U7+"
 }
 
 test "a link that's pasted over a drawing can be undone" {
   tab = open_tab("/")
-  tab.visit(bow_tie)
+  tab.visit("/#{colleagues_link}")
   expect code(tab) == "U7- O7-" and headline(tab) == plain_hint
   tab.click("Undo")
   tab.reload()
-  expect code(tab) == trefoil
+  expect code(tab) == trefoil_gauss
 }
 
 test "a damaged link is owned up to" {
-  tab = open_tab("/#250.430_650.230_650.430_250.230")
-  expect tab.is_visible("That link is damaged, so this isn't the drawing that was in it.")
+  tab = open_tab("/#{bow_tie_points}")
+  expect tab.is_visible(damaged_link)
 }
 
 test "a link that a mail program cut short isn't taken for an unknot" {
   four_points = open_tab("/").address().cut_text("_450.250").0
   tab = open_tab(four_points, browser: "colleague")
-  expect tab.is_visible("That link is damaged, so this isn't the drawing that was in it.")
+  expect tab.is_visible(damaged_link)
 }
 
 test "the page works if its storage is damaged or full" {
@@ -56,7 +58,7 @@ test "the page works if its storage is damaged or full" {
   tab.set_storage_full(true)
   tab.click("Flip 2")
   tab.reload()
-  expect code(tab) == flipped
+  expect code(tab) == flipped_trefoil_gauss
 }
 
 test "a drawing that an example replaced can be opened after a reload" {
@@ -65,7 +67,7 @@ test "a drawing that an example replaced can be opened after a reload" {
   tab.reload()
   expect count_earlier(tab) == 1
   choose_earlier(tab, 1)
-  expect code(tab) == flipped and headline(tab) == plain_hint
+  expect code(tab) == flipped_trefoil_gauss and headline(tab) == plain_hint
   tab.click("Unknot")
   expect count_earlier(tab) == 1
 }
@@ -73,7 +75,7 @@ test "a drawing that an example replaced can be opened after a reload" {
 test "editing a link keeps the drawing that it replaces, and looking at one doesn't" {
   own = open_tab("/")
   own.click("Flip 2")
-  linked = open_tab("/#{link_a}")
+  linked = open_tab("/#{link_with_3_hemmed_in}")
   expect count_earlier(linked) == 0
   for button in ["Flip 1", "Flip 6"] { linked.click(button) }
   edited = linked.address()
@@ -82,7 +84,7 @@ test "editing a link keeps the drawing that it replaces, and looking at one does
   tab = open_tab("/")
   expect tab.address() == edited and count_earlier(tab) == 1
   choose_earlier(tab, 1)
-  expect code(tab) == flipped
+  expect code(tab) == flipped_trefoil_gauss
 }
 
 test "the last ten drawings are kept, newest first" {
@@ -142,7 +144,7 @@ test "a damaged list is passed over, and drawings are still kept" {
   for button in ["Flip 2", "Unknot"] { tab.click(button) }
   expect count_earlier(tab) == 1
   choose_earlier(tab, 1)
-  expect code(tab) == flipped
+  expect code(tab) == flipped_trefoil_gauss
 }
 
 test "while storage is full the saved drawing stays, and it's kept once there's room" {
@@ -151,11 +153,11 @@ test "while storage is full the saved drawing stays, and it's kept once there's 
   tab.set_storage_full(true)
   tab.click("Cinquefoil")
   expect count_earlier(tab) == 0 and tab.count(css(".crossing")) == 5
-  expect code(open_tab("/")) == flipped
+  expect code(open_tab("/")) == flipped_trefoil_gauss
   tab.set_storage_full(false)
   tab.click("Flip 1")
   choose_earlier(tab, 1)
-  expect code(tab) == flipped
+  expect code(tab) == flipped_trefoil_gauss
 }
 
 // What the browser should hold, with each drawing as its address.
@@ -180,14 +182,16 @@ fn take_random_step(tab: BrowserTab, edit model: Model, seed: u64) {
     0 => tab.click(["Trefoil", "Cinquefoil"][generator.below(2)])
     1 => {
       tab.click("Draw")
-      drag(tab, [(250, 430), (650, 230), (650, 430), (100 + generator.below(200), 230)])
+      drag(tab, bow_tie_stroke[..3] + [(100 + generator.below(200), 230)])
     }
     2 if not model.earlier.is_empty() => {
       index = generator.below(model.earlier.size)
       choose_earlier(tab, index + 1)
       expect tab.address() == model.earlier[index]
     }
-    3 => return tab.visit(["/#34~{bow_tie[2..]}", "/#{link_a}"][generator.below(2)])
+    3 => return tab.visit(
+      ["/#34~{colleagues_link}", "/#{link_with_3_hemmed_in}"][generator.below(2)]
+    )
     4 => return tab.reload()
     else => {
       tab.press_in("Point 2", ["m", "r", "left", "up"][generator.below(4)])
@@ -219,19 +223,18 @@ test "whatever two tabs do by turns, the drawings that are kept are those that w
   expect count_earlier(open_tab("/")) == 10
 }
 
-const damaged = "That link is damaged, so this isn't the drawing that was in it."
 const short_link = "/#34~250.430_650.230_650.430"
-const whole_link = "/#34~250.430_650.230_650.430_250.230~-1"
+const whole_link = "/#{bow_tie_link}"
 
 test "the message about a damaged link goes when the whole link, or an example, is opened" {
   tab = open_tab(short_link)
-  expect tab.is_visible(damaged)
+  expect tab.is_visible(damaged_link)
   tab.visit(whole_link)
-  expect code(tab) == "U1- O1-" and not tab.is_visible(damaged)
+  expect code(tab) == "U1- O1-" and not tab.is_visible(damaged_link)
   tab.visit(short_link)
-  expect tab.is_visible(damaged)
+  expect tab.is_visible(damaged_link)
   tab.click("Figure-eight")
-  expect not tab.is_visible(damaged)
+  expect not tab.is_visible(damaged_link)
 }
 
 test "that message lasts through edits, and goes with every way to another drawing" {
@@ -249,7 +252,7 @@ test "that message lasts through edits, and goes with every way to another drawi
     }
 
     wait(1m)
-    expect tab.count(css(".toast", showing: damaged)) == 1
+    expect tab.count(css(".toast", showing: damaged_link)) == 1
     match way {
       "link" => tab.visit(whole_link)
       "same link" => tab.visit(own)
@@ -259,24 +262,22 @@ test "that message lasts through edits, and goes with every way to another drawi
       "earlier" => choose_earlier(tab, 1)
       "loop" => {
         tab.click("Draw")
-        drag(tab, [(250, 430), (650, 230), (650, 430), (250, 230)])
+        drag(tab, bow_tie_stroke)
       }
       "code" => {
         tab.click("From a code")
-        tab.type("Gauss, DT or PD code", "4 6 8 2")
-        tab.click("Draw it")
-        wait(1s)
+        draw_from_code(tab, "4 6 8 2")
       }
       else => tab.click(way)
     }
 
-    expect (way, tab.is_visible(damaged)) == (way, false)
+    expect (way, tab.is_visible(damaged_link)) == (way, false)
   }
 }
 
 test "the message goes with the whole link, even if that drawing was already open in its place" {
   tab = open_tab(short_link)
-  expect tab.is_visible(damaged)
+  expect tab.is_visible(damaged_link)
   tab.visit(tab.address())
-  expect code(tab) == trefoil and not tab.is_visible(damaged)
+  expect code(tab) == trefoil_gauss and not tab.is_visible(damaged_link)
 }

@@ -1,3 +1,4 @@
+import ../testing/knots { trefoil_gauss }
 import ../testing/shapes
 
 fn code(diagram: Diagram) -> Text { Code(diagram.crossings).text() }
@@ -6,7 +7,7 @@ test "a new diagram alternates, and its mirror image has every crossing the othe
   trefoil = Diagram(shapes.trefoil)
 
   // At the first crossing the upper strand heads south and the lower one east, which is positive.
-  expect code(trefoil) == "O1+ U2+ O3+ U1+ O2+ U3+"
+  expect code(trefoil) == trefoil_gauss
   expect code(trefoil.mirrored()) == "U1- O2- U3- O1- U2- O3-"
 }
 

@@ -1,4 +1,5 @@
-const bow_tie = "250.430_650.230_650.430_250.230~-1"
+import ../testing/links { bow_tie_link, older_bow_tie_link }
+
 const triangle = "23~250.430_650.230_650.430"
 
 test "a drawing that's kept again moves to the front, and pushes none out" {
@@ -10,8 +11,8 @@ test "a drawing that's kept again moves to the front, and pushes none out" {
 }
 
 test "a damaged line leaves the other drawings" {
-  earlier = Earlier("{triangle}\n\n34~250.430\n34~{bow_tie}\n{triangle}")
-  expect earlier.drawings().map(link.write) == [triangle, "34~{bow_tie}"]
+  earlier = Earlier("{triangle}\n\n34~250.430\n{bow_tie_link}\n{triangle}")
+  expect earlier.drawings().map(link.write) == [triangle, bow_tie_link]
 }
 
 test "no example is kept, and nor is text that's damaged" {
@@ -20,7 +21,7 @@ test "no example is kept, and nor is text that's damaged" {
 }
 
 test "a drawing that an older build saved is kept just when another replaces it" {
-  expect to_keep(bow_tie, triangle, none) == "34~{bow_tie}"
-  expect to_keep(bow_tie, triangle, "34~{bow_tie}") is none
-  expect to_keep(bow_tie, "34~{bow_tie}", none) is none
+  expect to_keep(older_bow_tie_link, triangle, none) == bow_tie_link
+  expect to_keep(older_bow_tie_link, triangle, bow_tie_link) is none
+  expect to_keep(older_bow_tie_link, bow_tie_link, none) is none
 }

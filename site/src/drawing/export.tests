@@ -1,6 +1,6 @@
 import ../geometry/sheet { Point }
 import ../testing/ink { between, fingerprint, picture_in_svg, picture_in_tikz }
-import ../testing/screen { link_a, link_b }
+import ../testing/links { link_with_2_hemmed_in, link_with_3_hemmed_in }
 import ../testing/shapes
 import ./examples { Example }
 import ./labels
@@ -125,7 +125,8 @@ test "no number in a file is within 12 of a crossing, with or without a code" (s
 }
 
 test "no number in a file covers a crossing that's hemmed in" {
-  diagram = link.parse(each(link_a, link_b)) else panic("it's a good link")
+  diagram =
+    link.parse(each(link_with_3_hemmed_in, link_with_2_hemmed_in)) else panic("it's a good link")
   expect_uncovered(diagram)
   expect_true_files(diagram)
 }

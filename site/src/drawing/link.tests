@@ -1,8 +1,7 @@
 import ../knot/gauss { Code }
+import ../testing/links { bow_tie_link, bow_tie_points, older_bow_tie_link }
 import ../testing/shapes
 import ./reshape { Rope }
-
-const bow_tie = "250.430_650.230_650.430_250.230"
 
 test "a link gives back the same drawing" (points: [Point; 7], flips: List<Int>) {
   diagram = Diagram(points.map(point => point)).flipped(flips)
@@ -35,22 +34,22 @@ test "a link that's cut short anywhere is refused" (seed: u64) {
 }
 
 test "a link that's cut inside its last number is refused" {
-  expect_only_whole(parse("{bow_tie}~-12") else panic("it's a good link"))
+  expect_only_whole(parse("{bow_tie_points}~-12") else panic("it's a good link"))
 }
 
 test "a link keeps a crossing's number until the drawing is renumbered" {
-  diagram = parse("{bow_tie}~-12") else panic("it's a good link")
+  diagram = parse("{bow_tie_points}~-12") else panic("it's a good link")
   expect Code(diagram.crossings).text() == "U12- O12-"
-  expect write(diagram.renumbered()) == "34~{bow_tie}~-1"
+  expect write(diagram.renumbered()) == bow_tie_link
 }
 
 test "an older link, which has no length, opens the same drawing" {
-  expect parse("{bow_tie}~-1").map(write) == "34~{bow_tie}~-1"
+  expect parse(older_bow_tie_link).map(write) == bow_tie_link
   expect parse("250.430_650.230_650.430").map(write) == "23~250.430_650.230_650.430"
 }
 
 test "a link whose crossings don't match its curve is refused" {
-  expect parse(bow_tie + each("", "~", "~1_2", "~0", "~x", "~-9223372036854775808")) is none
+  expect parse(bow_tie_points + each("", "~", "~1_2", "~0", "~x", "~-9223372036854775808")) is none
   expect parse("130.330_250.200_450.400_650.200_770.330_650.460_450.330_250.460~1_-1") is none
 }
 

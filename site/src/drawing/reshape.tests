@@ -3,6 +3,7 @@ import ../knot/coloring
 import ../knot/gauss { Code }
 import ../knot/jones
 import ../knot/moves { Move }
+import ../testing/knots { flipped_trefoil_gauss }
 import ../testing/shapes
 import ./link
 import ./reading { Reading }
@@ -21,7 +22,7 @@ test "a strand that's pulled across another goes over it or under it, as asked" 
 
 test "crossings keep their numbers and their choices through a long drag" {
   outcome = move_point(Diagram(shapes.trefoil).flipped([2]), 4, Point(870, 330), Rope {})
-  expect code(outcome) == "O1+ O2- O3+ U1+ U2- U3+" and outcome.events == Events {}
+  expect code(outcome) == flipped_trefoil_gauss and outcome.events == Events {}
 }
 
 test "crossings outlast a stop at an exact triple crossing" {
@@ -73,13 +74,11 @@ test "a long drag that's reported as Reidemeister moves leaves the same knot" (s
   }
 }
 
-const flipped_trefoil = "O1+ O2- O3+ U1+ U2- U3+"
-
 test "a point can be added anywhere and taken out again, without disturbing the crossings" {
   start = Diagram(shapes.trefoil).flipped([2])
   place = start.curve.at(start.curve.length * F64(each(1..20)) / 20.3)
   added = insert_point(start, place, Rope {})
-  expect code(added) == flipped_trefoil and added.diagram.points.size == 7
+  expect code(added) == flipped_trefoil_gauss and added.diagram.points.size == 7
   expect remove_point(added.diagram, index_for(start, place), Rope {}).diagram.in_travel_order()
     == start.in_travel_order()
 }

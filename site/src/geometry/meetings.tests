@@ -1,8 +1,9 @@
+import ../testing/shapes
 import ./sheet { Point }
 import ./spline
 
 test "a bow tie crosses itself once, in the middle" {
-  points = [Point(250, 230), Point(650, 430), Point(650, 230), Point(250, 430)]
+  points = shapes.bow_tie.reversed()
   [meeting] = find(Curve(spline.spans_through(points))) else panic("there should be one")
   expect meeting.spot().distance(Vector(450.0, 330.0)) < 0.1
   expect (meeting.first.parameter - 0.5).abs() < 0.01

@@ -1,4 +1,4 @@
-import ../testing/codes { braid }
+import ../testing/knots { braid }
 import ./jones
 
 fn name_of(word: [Int]) -> Text? { name_for(try jones.of(braid(word))) }

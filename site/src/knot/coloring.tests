@@ -1,15 +1,13 @@
-import ../testing/codes { Letter, braid, code_of, knotted }
+import ../testing/knots { Letter, braid, code_of, knotted, trefoil_gauss }
 
-const trefoil = "O1+ U2+ O3+ U1+ O2+ U3+"
-
-expect find(code_of(trefoil))?.colors == [:blue, :red, :red, :gold, :gold, :blue]
+expect find(code_of(trefoil_gauss))?.colors == [:blue, :red, :red, :gold, :gold, :blue]
 expect find(code_of("")) is none
 expect find(code_of("O1+ U1+")) is none
 expect find(braid([1, -2, 1, -2])) is none
 expect find(braid([1, 1, 1, 2])) is not none
 
 test "the check refuses one color, two colors at a crossing, and a change on an overpass" {
-  code = code_of(trefoil)
+  code = code_of(trefoil_gauss)
   expect checked(code, List.filled(6, Color.red)) is none
   expect checked(code, [:blue, :red, :red, :red, :red, :blue]) is none
   expect checked(code_of("O1+ O2- U2- U1+"), [:blue, :red, :red, :red]) is none

@@ -1,13 +1,11 @@
-import ../testing/codes { code_of, conway_dowker, conway_gauss, text_of }
+import ../testing/knots { code_of, conway_dowker, conway_gauss, text_of, trefoil_gauss }
 import ../testing/routes { random_route }
 import ./given
 
-fn with_trefoil(text: Str) -> Verdict {
-  compare(given.read(text), code_of("O1+ U2+ O3+ U1+ O2+ U3+"))
-}
+fn with_trefoil(text: Str) -> Verdict { compare(given.read(text), code_of(trefoil_gauss)) }
 
 test with_trefoil {
-  "O1+ U2+ O3+ U1+ O2+ U3+"         => :matches
+  trefoil_gauss                     => :matches
   "4 6 2"                           => :matches
   "[[6,4,1,3],[4,2,5,1],[2,6,3,5]]" => :matches
   "U5+ O6+ U4+ O5+ U6+ O4+"         => :same_diagram
@@ -24,7 +22,7 @@ test with_trefoil {
 expect compare(given.read(each("DT[]", "PD[]")), code_of("")) is :matches
 
 test "a DT code matches either hand of each part of a sum" {
-  first = each("O1+ U2+ O3+ U1+ O2+ U3+", "O1- U2- O3- U1- O2- U3-")
+  first = each(trefoil_gauss, "O1- U2- O3- U1- O2- U3-")
   second = each("O4+ U5+ O6+ U4+ O5+ U6+", "O4- U5- O6- U4- O5- U6-")
   expect compare(given.read("DT[4, 6, 2, 10, 12, 8]"), code_of("{first} {second}")) is :matches
 }

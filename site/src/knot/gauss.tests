@@ -1,11 +1,10 @@
 import ../geometry/curve { Curve }
 import ../geometry/meetings
-import ../geometry/sheet { Point }
 import ../geometry/spline
+import ../testing/shapes
 
 test "a bow tie's code and writhe follow the strand that's on top" {
-  points = [Point(250, 430), Point(650, 230), Point(650, 430), Point(250, 230)]
-  meeting = meetings.find(Curve(spline.spans_through(points)))[0]
+  meeting = meetings.find(Curve(spline.spans_through(shapes.bow_tie)))[0]
   var crossings = Crossings()
   crossings.add(Crossing { number: 7, meeting, is_first_over: true })
 

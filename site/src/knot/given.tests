@@ -1,4 +1,4 @@
-import ../testing/codes { Letter, code_of, conway_dowker, conway_gauss, kinks, knotted, text_of }
+import ../testing/knots { Letter, code_of, conway_dowker, conway_gauss, kinks, knotted, text_of }
 import ./notations
 
 fn gauss_for(text: Str) -> Text { text_of(read(text).route.symbols) }

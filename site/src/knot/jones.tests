@@ -1,4 +1,4 @@
-import ../testing/codes { Letter, braid, code_of, knotted }
+import ../testing/knots { Letter, braid, code_of, knotted }
 import ./coloring
 
 expect of(code_of(each("", "O1+ U1+", "U1- O1-", "O1+ O2- U2- U1+")))?.text() == "1"

@@ -1,4 +1,4 @@
-import ../testing/codes { Letter, code_of, knotted }
+import ../testing/knots { Letter, code_of, flipped_trefoil_gauss, knotted }
 
 test "the trefoil and the figure-eight get the Knot Atlas's codes" {
   trefoil = code_of("U1- O3- U2- O1- U3- O2-")
@@ -8,7 +8,7 @@ test "the trefoil and the figure-eight get the Knot Atlas's codes" {
   expect dowker_text(eight) == "DT[4, 6, 8, 2]"
 }
 
-expect dowker_text(code_of("O1+ O2- O3+ U1+ U2- U3+")) == "DT[4, 6, -2]"
+expect dowker_text(code_of(flipped_trefoil_gauss)) == "DT[4, 6, -2]"
 expect dowker_text(code_of("")) == "DT[]" and planar_text(code_of("")) == "PD[]"
 
 test "each edge has two ends" (letters: List<Letter>) {

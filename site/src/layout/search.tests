@@ -4,7 +4,7 @@ import ../drawing/link
 import ../drawing/scheme { Scheme }
 import ../knot/gauss { Code }
 import ../knot/notations
-import ../testing/codes { conway_dowker, kinks, nest, text_of }
+import ../testing/knots { conway_dowker, kinks, nest, text_of, trefoil_gauss }
 import ../testing/ink { picture_in_svg }
 import ../testing/routes { pairings, random_route, routes_with }
 import ../testing/shapes
@@ -18,7 +18,7 @@ fn seen_in(drawn: Diagram) -> Text {
   picture_in_svg(export.svg(drawn, Style {}, Scheme())).findings().gauss
 }
 
-test "the ticket's knots are drawn with their codes, and with room" {
+test "knots of 3 to 12 crossings, in each notation, are drawn with their codes and with room" {
   text = each(
     "u7-, o2+, u30+, o7−, u4-, o30+, u2+, o4-",
     "PD[X[1,4,2,5], X[3,8,4,9], X[5,10,6,1], X[9,6,10,7], X[7,2,8,3]]",
@@ -70,7 +70,7 @@ test "a drawing that's found is the same each time, and after a trip through its
 
 test "points whose curve has another code are turned down" {
   points = Example.trefoil.diagram().points
-  expect through(points, given.read("O1+ U2+ O3+ U1+ O2+ U3+")) == Example.trefoil.diagram()
+  expect through(points, given.read(trefoil_gauss)) == Example.trefoil.diagram()
   expect through(points, given.read(each("O1- U2- O3- U1- O2- U3-", kinks(3), kinks(2)))) is none
 }
 

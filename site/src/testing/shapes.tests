@@ -34,6 +34,11 @@ pub const trefoil: List<Point> = [
   Point(368, 412),
 ]
 
+// The smallest drawing with a crossing, which is at (450, 330).
+pub const bow_tie: List<Point> = [
+  Point(250, 430), Point(650, 230), Point(650, 430), Point(250, 230),
+]
+
 // Generated points huddle in a corner, where a drawing seldom has a code. These are spread evenly.
 pub fn scattered(seed: u64, count: Size) -> List<Point> {
   var generator = random.new(seed)

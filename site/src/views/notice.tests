@@ -1,11 +1,8 @@
 import test_tabs { BoundingBox, BrowserTab, css, open_blank_tab, open_tab }
 import ../testing/screen { drag, headline, move_to, point, pull }
+import ../testing/words { no_longer_colorable, now_colorable, rope_was_cut }
 
 with test_tabs
-
-const now = "Now three-colorable."
-const no_longer = "No longer three-colorable."
-const cut = "The rope passed through itself."
 
 data Viewport { width: Int, height: Int }
 
@@ -38,10 +35,10 @@ test "a warning comes into a window that ends above its line, and the sheet stay
   tab.hover("Crossing 1")
   sheet = tab.bounding_box(css("#sheet"))
   tab.click("Crossing 1")
-  expect_in_view(tab, window, no_longer)
+  expect_in_view(tab, window, no_longer_colorable)
   expect tab.is_visible("Undo that") and tab.bounding_box(css("#sheet")) == sheet
   tab.click("Undo")
-  expect_in_view(tab, window, now)
+  expect_in_view(tab, window, now_colorable)
 }
 
 test "on a phone, a flip at the end of the list is warned of there" {
@@ -51,7 +48,7 @@ test "on a phone, a flip at the end of the list is warned of there" {
   tab.tap("Endless knot")
   tab.scroll_by(css("h1"), 0.0, 5000.0)
   tab.tap("Flip 6")
-  expect_in_view(tab, window, no_longer)
+  expect_in_view(tab, window, no_longer_colorable)
   for button in ["Flip 6", "Flip 7"] {
     box = tab.bounding_box(button)
     expect window.holds(box) and not box.overlaps(tab.bounding_box(css(".notice")))
@@ -78,7 +75,7 @@ test "in any window, however it's scrolled, a warning is in view, uncovered, and
   tab.focus("Crossing 1")
   scroll(tab, -5000.0)
   for _ in 0..7 {
-    for words in [no_longer, now] {
+    for words in [no_longer_colorable, now_colorable] {
       (sheet, colors) = (top_of(tab, "#sheet"), top_of(tab, ".color-fields"))
       tab.press("enter")
       expect_in_view(tab, window, words)
@@ -108,13 +105,13 @@ test "in any window, a cut is in view from the middle of its drag on, and the dr
   pull(tab, [(450, 195), (450, 180)])
   sheet = tab.bounding_box(css("#sheet"))
   move_to(tab, 450, 24)
-  expect_in_view(tab, window, cut)
+  expect_in_view(tab, window, rope_was_cut)
   move_to(tab, 460, 24)
   tab.pointer_up()
   expect point(tab, 6) == "460,24" and tab.bounding_box(css("#sheet")) == sheet
   for distance in [-5000.0, 5000.0] {
     scroll(tab, distance)
-    expect_in_view(tab, window, cut)
+    expect_in_view(tab, window, rope_was_cut)
   }
 }
 
@@ -145,10 +142,10 @@ test "a tap doesn't go on to the button that its warning puts under the finger" 
   tab.finger_down(css("#sheet"), 750.0, 545.0)
   top = top_of(tab, "#sheet")
   tab.finger_up()
-  expect headline(tab) == no_longer and top_of(tab, "#sheet") == top
+  expect headline(tab) == no_longer_colorable and top_of(tab, "#sheet") == top
   expect tab.bounding_box("Undo that").overlaps(tab.bounding_box("Crossing 2"))
   if each(true, false) { tab.tap("Undo that") } else { tab.press_in("Undo that", "enter") }
-  expect headline(tab) == now
+  expect headline(tab) == now_colorable
 }
 
 test "a warning takes no more room than the hint, so the list stays under the finger" {
@@ -170,7 +167,7 @@ test "a tap on a warning doesn't reach the list beneath it" {
   expect button.overlaps(warning)
   tab.finger_down(css(".notice"), button.x + 10.0 - warning.x, 3.0)
   tab.finger_up()
-  expect headline(tab) == no_longer
+  expect headline(tab) == no_longer_colorable
 }
 
 test "the line names a drag's moves, or says why there's no code" {

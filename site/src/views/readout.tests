@@ -1,5 +1,8 @@
 import test_tabs { BrowserTab, css, open_blank_tab, open_tab }
-import ../testing/screen { code, drag, headline, link_of_forty }
+import ../testing/knots { flipped_trefoil_gauss }
+import ../testing/links { link_of_forty }
+import ../testing/screen { code, drag, headline }
+import ../testing/words { no_longer_colorable }
 
 with test_tabs
 
@@ -35,7 +38,7 @@ test "each notation is shown and copied" {
   for (name, expected) in [
     ("DT", "DT[4, 6, -2]"),
     ("PD", "PD[X[4,2,5,1], X[5,2,6,3], X[6,4,1,3]]"),
-    ("Gauss", "O1+ O2- O3+ U1+ U2- U3+"),
+    ("Gauss", flipped_trefoil_gauss),
   ] {
     tab.click(name)
     tab.click("Copy")
@@ -70,7 +73,7 @@ test "a number that has no room is named beside any warning, until the strands a
   expect tab.texts(css("#sheet text")).join("") == "1234567"
   tab.click("Crossing 8")
   expect code(tab)?.contains("O8-") == true
-  expect headline(tab) == "No longer three-colorable." and tab.texts(css(".left-off")) == [note]
+  expect headline(tab) == no_longer_colorable and tab.texts(css(".left-off")) == [note]
   drag(tab, [(261, 348), (261, 420)])
   expect code(tab) is not none and tab.count(css(".left-off")) == 0
   expect tab.texts(css("#sheet text")).has("8")

@@ -5,6 +5,10 @@ import ../geometry/vector { Vector }
 import ../knot/crossings { Crossing, Crossings }
 import ../knot/gauss { Code, Pass, Symbol }
 
+// The drawing that the page opens on, and the same with crossing 2 flipped, which is the unknot.
+pub const trefoil_gauss = "O1+ U2+ O3+ U1+ O2+ U3+"
+pub const flipped_trefoil_gauss = "O1+ O2- O3+ U1+ U2- U3+"
+
 // Conway's knot has 11 crossings and no symmetry.
 pub const conway_dowker = "4 8 12 2 -16 -18 6 -20 -22 -14 -10"
 
