@@ -1,34 +1,11 @@
 import random
 import test_tabs { BrowserTab, css, open_tab, wait }
-import ./drawing/picture { Picture, Spot, Stroke, spots_in }
+import ./testing/ink { picture_on, spot_of }
 import ./testing/links { link_with_2_hemmed_in, link_with_3_hemmed_in }
 import ./testing/screen { code, drag, figures, headline, point, pull }
 import ./testing/words { no_longer_colorable, now_colorable, plain_hint, rope_was_cut }
 
 with test_tabs
-
-fn attribute(tab: BrowserTab, selector: Str, name: Str) -> Text {
-  tab.attribute(css("#sheet {selector}"), name) else ""
-}
-
-fn spot_of(tab: BrowserTab, selector: Str, x: Str, y: Str) -> Spot {
-  spots_in("{attribute(tab, selector, x)},{attribute(tab, selector, y)}")[0]
-}
-
-fn picture_on(tab: BrowserTab) -> Picture {
-  numbers = tab.texts(css("#sheet text"))
-  Picture {
-    strokes: List.filled_by(tab.count(css("#sheet polyline")), index => {
-      arc = "polyline:nth-of-type({index + 1})"
-      Stroke { spots: spots_in(attribute(tab, arc, "points")), color: attribute(tab, arc, "class") }
-    }),
-    numbers: List.filled_by(numbers.size, index => {
-      (numbers[index], spot_of(tab, "text:nth-of-type({index + 1})", "x", "y"))
-    }),
-    dots: [spot_of(tab, ".start", "cx", "cy")],
-    arrow: spots_in(attribute(tab, ".arrow", "points")),
-  }
-}
 
 // Returns whether the picture is colored, or none if the page gives no code.
 fn expect_true_readout(tab: BrowserTab) -> Bool? {

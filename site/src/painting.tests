@@ -1,7 +1,9 @@
 import test_tabs { BrowserTab, css, open_blank_tab, open_tab }
-import ./drawing/picture { Stroke, spots_in }
+import ./drawing/picture { Stroke }
+import ./testing/ink {
+  arcs_on, exported_files, fingerprint, outlines_on, picture_in_svg, picture_in_tikz, picture_on,
+}
 import ./testing/knots { trefoil_gauss }
-import ./testing/ink { fingerprint, picture_in_svg, picture_in_tikz }
 import ./testing/screen { code, count_earlier, figures, headline }
 import ./testing/words { code_box, now_colorable, plain_hint }
 
@@ -22,23 +24,10 @@ fn paints(tab: BrowserTab, theme: Str = "light") -> List<Text> {
   ["blue", "red", "gold"].map(class => "#{paint_for(tab, class, theme: theme)}")
 }
 
-fn arcs(tab: BrowserTab) -> List<Stroke> {
-  List.filled_by(tab.count(css(".rope polyline")), index => {
-    arc = css(".rope polyline:nth-of-type({index + 1})")
-    spots = spots_in(tab.attribute(arc, "points") else "")
-    Stroke { spots, color: paint_for(tab, tab.attribute(arc, "class") else "") }
-  })
-}
-
-// The SVG, and then the TikZ.
-fn files(tab: BrowserTab) -> List<Text> {
-  for step in ["Share", "Download as SVG", "Share", "Copy as TikZ"] { tab.click(step) }
-  [tab.downloads().last()?.text() else "", tab.copied() else ""]
-}
-
 // The files have the page's arcs in the page's colors, with these many in each color of my scheme.
 fn expect_my_arcs(tab: BrowserTab, counts: List<Int>) {
-  (shown, exported) = (arcs(tab), files(tab))
+  shown = arcs_on(tab).map(arc => Stroke { ..arc, color: paint_for(tab, arc.color) })
+  exported = exported_files(tab)
   expect picture_in_svg(exported[0]).strokes == shown
   expect picture_in_tikz(exported[1]).strokes == shown
   expect mine.map(value => shown.count(arc => "#{arc.color}" == value)) == counts
@@ -151,10 +140,12 @@ test "a drawing with no coloring, or a file without it, has none of my colors" {
   set_mine(tab)
   tab.click("Figure-eight")
   expect screen.colors(tab) == [0, 0, 0] and tab.count(css(".rope polyline")) == 4
-  expect files(tab).map(file => fingerprint(file)) == ["bb2bbff4f0c9dfce", "27c86645619700dd"]
+  expect exported_files(tab).map(file => fingerprint(file))
+    == ["bb2bbff4f0c9dfce", "27c86645619700dd"]
   for step in ["Trefoil", "Share", "Export the coloring"] { tab.click(step) }
   tab.press("escape")
-  expect files(tab).map(file => fingerprint(file)) == ["b8affbf32d972321", "6bba8044f1e62e34"]
+  expect exported_files(tab).map(file => fingerprint(file))
+    == ["b8affbf32d972321", "6bba8044f1e62e34"]
 }
 
 test "a value that can't be used is refused with a reason, and no color changes" {
@@ -186,7 +177,8 @@ test "Reset colors brings back blue, red and gold, and their files" {
   expect values(tab) == today and refusal(tab) == ""
   tab.reload()
   expect values(tab) == today and paints(tab, theme: "dark") == ["#5BA4EA", "#F0705F", "#F3CB55"]
-  expect files(tab).map(file => fingerprint(file)) == ["1ba288f4849b907f", "111f61e2b189052c"]
+  expect exported_files(tab).map(file => fingerprint(file))
+    == ["1ba288f4849b907f", "111f61e2b189052c"]
 }
 
 test "a value takes effect however its field is left" {
@@ -198,7 +190,7 @@ test "a value takes effect however its field is left" {
   screen.drag(tab, [(60, 60)])
   expect paints(tab) == ["#7B3294", "#008837", "#DFA012"]
   tab.type("Third color", "e66101")
-  expect files(tab).all(file => file.contains("E66101")) and values(tab) == mine
+  expect exported_files(tab).all(file => file.contains("E66101")) and values(tab) == mine
 }
 
 test "passing through the fields by keyboard chooses nothing, and reaches Reset colors" {
@@ -301,13 +293,14 @@ const looked_alike = "Two of the saved colors look alike, so blue, red and gold 
 test "saved colors that look alike give way to blue, red and gold, and the page says why" {
   tab = open_with_saved(`{"chosen":["CF4437",null,"CF4435"]}`)
   expect paints(tab) == today and values(tab) == today and tab.is_visible(looked_alike)
-  expect files(tab).map(file => fingerprint(file)) == ["1ba288f4849b907f", "111f61e2b189052c"]
+  expect exported_files(tab).map(file => fingerprint(file))
+    == ["1ba288f4849b907f", "111f61e2b189052c"]
   enter(tab, "First color", "7b3294")
   expect paints(tab) == ["#7B3294", "#CF4436", "#DFA012"] and not tab.is_visible(looked_alike)
 }
 
 // How many arcs, and how many of the list's dots, have an outline.
-fn outlines(tab: BrowserTab) -> (Int, Int) {
+fn count_outlines(tab: BrowserTab) -> (Int, Int) {
   (tab.count(css("#sheet .outline")), tab.count(css(".swatches .outlined")))
 }
 
@@ -316,15 +309,16 @@ test "a value that looks like the paper is taken, and is outlined in that theme 
   (value, is_dark) = each(("FFFDF8", false), ("211F1C", true))
   tab = open_tab("/")
   tab.set_dark_mode(is_dark)
-  usual = files(tab)
+  usual = exported_files(tab)
   enter(tab, "First color", "#{value}")
-  expect paints(tab)[0] == "#{value}" and outlines(tab) == (1, 3)
-  expect files(tab) == usual.map(file => file.replace("2470B8", value))
+  expect paints(tab)[0] == "#{value}" and count_outlines(tab) == (1, 3)
+  expect picture_on(tab).findings().gauss == trefoil_gauss
+  expect exported_files(tab) == usual.map(file => file.replace("2470B8", value))
   tab.set_dark_mode(not is_dark)
-  expect outlines(tab) == (0, 0)
+  expect count_outlines(tab) == (0, 0)
   tab.set_dark_mode(is_dark)
   set_mine(tab)
-  expect outlines(tab) == (0, 0)
+  expect count_outlines(tab) == (0, 0)
 }
 
 // Whether the theme is dark, a value near its paper, and whether all three levels are within 31.
@@ -342,20 +336,14 @@ test "whichever color looks like the paper, just its arcs and dots are outlined,
     tab.set_dark_mode(is_dark)
     enter(tab, fields[which], value)
     expect paint_for(tab, class) == value
-    expect points_of(tab, ".outline")
-      == if is_faint { points_of(tab, ".rope .{class}") } else { [] }
+    expect outlines_on(tab)
+      == arcs_on(tab).filter(arc => is_faint and arc.color == class).map(arc => arc.spots)
     expect tab.count(css(".swatches .outlined"))
       == if is_faint { tab.count(css(".swatches .{class}")) } else { 0 }
     expect tab.count(css(".swatches .outlined:not(.{class})")) == 0
     expect tab.count(css(".sample.outlined.{class}, .tricolor.outlined"))
       == if is_faint { 2 } else { 0 }
   }
-}
-
-fn points_of(tab: BrowserTab, selector: Str) -> List<Text?> {
-  List.filled_by(tab.count(css("#sheet {selector}")), index => {
-    tab.attribute(css("#sheet :nth-child({index + 1} of {selector})"), "points")
-  })
 }
 
 test "Undo and Redo in the box for a code touch only its own text" {

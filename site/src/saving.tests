@@ -1,5 +1,6 @@
 import random
 import test_tabs { BrowserTab, css, open_blank_tab, open_tab, wait }
+import ./testing/ink { arcs_on }
 import ./testing/knots { flipped_trefoil_gauss, trefoil_gauss }
 import ./testing/links { bow_tie_link, bow_tie_points, link_with_3_hemmed_in }
 import ./testing/screen {
@@ -110,20 +111,14 @@ test "a drawing with no code is kept, with its start, numbers and upper strands"
   tab.press_in("Point 4", "h")
   drag(tab, [(450, 250), (450, 562)])
   expect headline(tab) == "Triple crossing."
-  before = (tab.address(), ink(tab))
+  before = (tab.address(), arcs_on(tab))
   tab.click("Unknot")
   tab.reload()
   tab.click("Draw")
   choose_earlier(tab, 1)
-  expect (tab.address(), ink(tab)) == before and headline(tab) == "Triple crossing."
+  expect (tab.address(), arcs_on(tab)) == before and headline(tab) == "Triple crossing."
   tab.click("Undo")
   expect code(tab) is not none and tab.count(css(".crossing")) == 0
-}
-
-fn ink(tab: BrowserTab) -> List<Text?> {
-  List.filled_by(tab.count(css("#sheet polyline")), index => {
-    tab.attribute(css("#sheet polyline:nth-of-type({index + 1})"), "points")
-  })
 }
 
 test "the list says when it's empty, and shows a picture of what another tab replaces" {

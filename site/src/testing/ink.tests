@@ -1,7 +1,50 @@
-// Ways to get at what a picture shows, for the reader in drawing/picture.tests.
+// Takes the ink off the page, an SVG file or a TikZ picture, for drawing/picture.tests to read.
 import codec
 import sha256
+import test_tabs { BrowserTab, css }
 import ../drawing/picture { Picture, Spot, Stroke, spots_in }
+
+// The rope as the page draws it. Each arc's color is its class, such as "blue", or "" if it has none.
+pub fn arcs_on(tab: BrowserTab) -> List<Stroke> { strokes_on(tab, "polyline:not(.outline)") }
+
+// The lines that lie beneath arcs whose color looks like the paper.
+pub fn outlines_on(tab: BrowserTab) -> List<List<Spot>> {
+  strokes_on(tab, ".outline").map(outline => outline.spots)
+}
+
+fn strokes_on(tab: BrowserTab, selector: Str) -> List<Stroke> {
+  List.filled_by(tab.count(css("#sheet {selector}")), index => {
+    line = ":nth-child({index + 1} of {selector})"
+    Stroke { spots: spots_in(attribute(tab, line, "points")), color: attribute(tab, line, "class") }
+  })
+}
+
+pub fn picture_on(tab: BrowserTab) -> Picture {
+  numbers = tab.texts(css("#sheet text"))
+  Picture {
+    strokes: arcs_on(tab),
+    numbers: List.filled_by(numbers.size, index => {
+      (numbers[index], spot_of(tab, "text:nth-of-type({index + 1})", "x", "y"))
+    }),
+    dots: [spot_of(tab, ".start", "cx", "cy")],
+    arrow: spots_in(attribute(tab, ".arrow", "points")),
+  }
+}
+
+// Where something on the sheet is, by the two attributes that place it.
+pub fn spot_of(tab: BrowserTab, selector: Str, x: Str, y: Str) -> Spot {
+  spots_in("{attribute(tab, selector, x)},{attribute(tab, selector, y)}")[0]
+}
+
+fn attribute(tab: BrowserTab, selector: Str, name: Str) -> Text {
+  tab.attribute(css("#sheet {selector}"), name) else ""
+}
+
+// The SVG, and then the TikZ.
+pub fn exported_files(tab: BrowserTab) -> List<Text> {
+  for step in ["Share", "Download as SVG", "Share", "Copy as TikZ"] { tab.click(step) }
+  [tab.downloads().last()?.text() else "", tab.copied() else ""]
+}
 
 pub fn picture_in_svg(file: Str) -> Picture {
   var seen = Picture {}
