@@ -1,5 +1,7 @@
 import ../geometry/sheet { Point }
-import ../testing/ink { between, fingerprint, picture_in_svg, picture_in_tikz }
+import ../testing/ink {
+  between, fingerprint, picture_in_svg, picture_in_tikz, standard_trefoil_files,
+}
 import ../testing/links { link_with_2_hemmed_in, link_with_3_hemmed_in }
 import ../testing/shapes
 import ./examples { Example }
@@ -53,11 +55,10 @@ test "an example's files carry the codes that a reader finds in their pictures" 
   expect_true_files(each(Example.all).diagram())
 }
 
-// These were taken from the files that the page wrote before colors could be chosen.
 test "with no colors chosen, the files are byte for byte as they always were" {
   trefoil = Example.trefoil.diagram()
-  expect fingerprint(svg(trefoil, Style {}, Scheme())) == "1ba288f4849b907f"
-  expect fingerprint(tikz(trefoil, Style {}, Scheme())) == "111f61e2b189052c"
+  expect fingerprint(svg(trefoil, Style {}, Scheme())) == standard_trefoil_files[0]
+  expect fingerprint(tikz(trefoil, Style {}, Scheme())) == standard_trefoil_files[1]
 }
 
 test "a scheme replaces just the three values in a file, even with each other" {

@@ -4,8 +4,8 @@ import ../drawing/link
 import ../drawing/scheme { Scheme }
 import ../knot/gauss { Code }
 import ../knot/notations
-import ../testing/knots { conway_dowker, kinks, nest, text_of, trefoil_gauss }
 import ../testing/ink { picture_in_svg }
+import ../testing/knots { conway_dowker, kinks, nest, text_of, trefoil_gauss }
 import ../testing/routes { pairings, random_route, routes_with }
 import ../testing/shapes
 

@@ -85,6 +85,10 @@ pub fn picture_in_tikz(file: Str) -> Picture {
   seen
 }
 
+// The fingerprints of the trefoil's SVG and TikZ, as the page wrote them before colors could be
+// chosen.
+pub const standard_trefoil_files: List<Text> = ["1ba288f4849b907f", "111f61e2b189052c"]
+
 // A short stand-in for all of a file's bytes.
 pub fn fingerprint(file: Str) -> Text { codec.hex(sha256.sha256(file)[..8]) }
 
