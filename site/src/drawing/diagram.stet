@@ -72,6 +72,7 @@ pub fn Diagram.meetings(self) -> List<Meeting> {
   @crossings.all.map(crossing => crossing.meeting)
 }
 
+// The crossings as a traveler first reaches them. They keep their numbers.
 pub fn Diagram.in_travel_order(self) -> List<Crossing> {
   claim is_permutation(result.map(crossing => crossing.meeting), @crossings.meetings())
 

@@ -39,24 +39,18 @@ pub fn is_match(written: Written, code: Code) -> Bool {
 // both strands round, so it leaves each sign as it was.
 fn is_retraced(given: Given, code: Code) -> Bool {
   if code.passes.size != given.route.symbols.size { return false }
-  has_signs = given.written is not :dowker(_)
-  wanted = in_travel_order(given.route.symbols, has_signs)
-  for way in [code.symbols(), code.symbols().reversed()] {
+  wanted = gauss.renumbered(as_told_by(given.written, given.route.symbols))
+  own = as_told_by(given.written, code.symbols())
+  for way in [own, own.reversed()] {
     for start in 0..way.size {
-      if in_travel_order(way[start..] + way[..start], has_signs) == wanted { return true }
+      if gauss.renumbered(way[start..] + way[..start]) == wanted { return true }
     }
   }
 
   false
 }
 
-// Numbers the crossings afresh. Without signs, they're all written as positive.
-fn in_travel_order(symbols: [Symbol], has_signs: Bool) -> List<Symbol> {
-  var numbers = Map<Int, Int>(), renumbered = List<Symbol>()
-  for symbol in symbols {
-    number: Int = numbers.get_or_insert(symbol.number, numbers.size + 1)
-    renumbered.push(Symbol { ..symbol, number, is_positive: symbol.is_positive or not has_signs })
-  }
-
-  renumbered
+// A DT code tells no signs, so for one of those they're all made positive.
+fn as_told_by(written: Written, symbols: [Symbol]) -> List<Symbol> {
+  symbols.map(it => Symbol { ..it, is_positive: it.is_positive or written is :dowker(_) })
 }

@@ -116,3 +116,15 @@ pub fn Code.symbols(self) -> List<Symbol> {
 
   @passes.map(it => Symbol { number: it.number, is_over: it.is_over, is_positive: it.is_positive })
 }
+
+// The same passes, with their crossings numbered from 1 in the order that a traveler first reaches
+// them.
+pub fn renumbered(symbols: [Symbol]) -> List<Symbol> {
+  var numbers = Map<Int, Int>(), passes = List<Symbol>()
+  for symbol in symbols {
+    number: Int = numbers.get_or_insert(symbol.number, numbers.size + 1)
+    passes.push(Symbol { ..symbol, number })
+  }
+
+  passes
+}

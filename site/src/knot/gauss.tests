@@ -1,6 +1,7 @@
 import ../geometry/curve { Curve }
 import ../geometry/meetings
 import ../geometry/spline
+import ../testing/knots { code_of, text_of }
 import ../testing/shapes
 
 test "a bow tie's code and writhe follow the strand that's on top" {
@@ -16,3 +17,9 @@ test "a bow tie's code and writhe follow the strand that's on top" {
 }
 
 expect Code(Crossings()).text() == ""
+
+test "renumbering changes only the numbers, and counts each crossing at its first pass" {
+  symbols = code_of("U7- O2+ U30+ O7- U4- O30+ U2+ O4-").symbols()
+  expect text_of(renumbered(symbols)) == "U1- O2+ U3+ O1- U4- O3+ U2+ O4-"
+  expect renumbered([]) == []
+}

@@ -88,24 +88,20 @@ fn planar_route(entries: [[Int; 4]]) -> Route? fails Fault {
 
   if not is_one_loop(entries) { fail Fault.several_loops }
 
-  // Each pass is listed with the edge that leads to it, and numbered by its crossing's first edge.
+  // Each pass is listed with the edge that leads to it, and for now is numbered by its entry.
   var symbols = List<(Int, Symbol)>()
-  for [under_in, right, under_out, left] in entries {
+  for number, [under_in, right, under_out, left] in entries {
     if under_out != under_in % count + 1 { fail Fault.out_of_order(under_in, under_out) }
 
     // With only two edges, each follows the other, but the strands can't both arrive by one.
     is_positive = right == left % count + 1 and left != under_in
     (over_in, over_out) = if is_positive { (left, right) } else { (right, left) }
     if over_out != over_in % count + 1 { fail Fault.out_of_order(over_in, over_out) }
-    number = min(under_in, over_in)
     symbols.push((under_in, Symbol { number, is_over: false, is_positive }))
     symbols.push((over_in, Symbol { number, is_over: true, is_positive }))
   }
 
-  firsts = Set.of(symbols.map(((_, symbol)) => symbol.number))
-  Route.of(symbols.sorted_by(((edge, _)) => edge).map(((_, symbol)) => {
-    Symbol { ..symbol, number: firsts.count(first => first <= symbol.number) }
-  }))
+  Route.of(gauss.renumbered(symbols.sorted_by(((edge, _)) => edge).map(((_, symbol)) => symbol)))
 }
 
 // Whether going straight on at each crossing leads from edge 1 to all the others.

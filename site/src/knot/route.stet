@@ -87,14 +87,13 @@ pub fn Route.with_signs_chosen(partners: [Int], overpasses: [Bool]) -> Route? {
     }
   }
 
-  Route.of(List.filled_by(partners.size, pass => {
+  symbols = List.filled_by(partners.size, pass => {
     first = min(Int(pass), partners[pass])
-    Symbol {
-      number: firsts.count(other => other <= first),
-      is_over: overpasses[pass],
-      is_positive: overpasses[first] != runs_right[first],
-    }
-  }))
+    is_positive = overpasses[first] != runs_right[first]
+    Symbol { number: first, is_over: overpasses[pass], is_positive }
+  })
+
+  Route.of(gauss.renumbered(symbols))
 }
 
 // A traveler meets these two crossings by turns. Each is named by its first pass.

@@ -1,7 +1,8 @@
 // A closed curve as a chain of beads joined by straight links. The two passes through a crossing
 // share a bead, so the chain keeps its code for as long as no bead crosses a link.
 import ../geometry/vector { Vector }
-import ../knot/route { Route, Side, first_passes }
+import ../knot/gauss
+import ../knot/route { Route, Side }
 
 // The crossings' beads come first. `edges` has the beads that lead to each pass, beginning with the
 // crossing before it.
@@ -68,12 +69,13 @@ pub fn Chain.new(route: Route, outside: [Side]) -> Chain {
   Chain { beads: beads[..count], edges }
 }
 
+// The `edges` of a new chain. The crossings' beads are in travel order, and the others follow.
 fn numbered_beads(route: Route) -> List<List<Int>> {
-  (count, firsts) = (route.partners.size, first_passes(route.partners))
-  List.filled_by(count, edge => {
-    pass = (edge + count - 1) % count
-    crossing: Int = firsts.count(first => first < min(pass, route.partners[pass]))
-    [crossing] + List.filled_by(first_links - 1, i => firsts.size + edge * (first_links - 1) + i)
+  passes = gauss.renumbered(route.symbols)
+  List.filled_by(passes.size, edge => {
+    crossing = passes[(edge + passes.size - 1) % passes.size].number - 1
+    first_bead = route.crossing_count() + edge * (first_links - 1)
+    [crossing] + List.filled_by(first_links - 1, i => first_bead + i)
   })
 }
 
