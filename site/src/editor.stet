@@ -3,7 +3,7 @@ import extra/undo { History }
 import widgets/toasts
 import ./saving
 import ./drawing/diagram { Diagram, fewest_points, most_points }
-import ./drawing/draft { Draft }
+import ./drawing/draft { Draft, DrawingId }
 import ./drawing/figure { Figure }
 import ./drawing/picking { Part }
 import ./drawing/reshape { Outcome, Rope }
@@ -19,7 +19,6 @@ pub var history = History<Draft>.new(max_steps: 200)
 pub var rope = Rope {}
 pub var selected: Int? = none
 var drag: Drag? = none
-var drawings_opened = 0
 
 // Where the arrow keys left the drawing, if they've made a step for Undo that a repeat can add to.
 var nudged: Diagram? = none
@@ -32,9 +31,6 @@ pub live reading = @draft.reading
 pub live figure = Figure(@diagram, @reading.coloring)
 pub live is_dragging = @drag is not none
 
-// This changes whenever a drawing is opened, even the same one, or Undo or Redo goes to another.
-pub live opening = (@drawings_opened, @draft.drawing)
-
 // Makes an edit as one step for Undo. A key can cause one in the middle of a drag, which ends that.
 fn apply(take outcome: Outcome) {
   end_drag()
@@ -42,17 +38,13 @@ fn apply(take outcome: Outcome) {
   @draft = @draft.edited(outcome)
 }
 
-// Another drawing isn't an edit of this one, so it brings no warning. Undo still goes back.
-pub fn open(take other: Diagram) {
+// This is the editor's part in an opening, and the rest is in opening.stet. Another drawing isn't
+// an edit of this one, so it brings no warning, though Undo goes back. The same one keeps its id.
+pub fn switch_to(take other: Diagram, new_id: DrawingId) {
   end_drag()
-  @drawings_opened += 1
-  var drawing = @draft.drawing
-  if other != @diagram {
-    @history.record(@draft)
-    drawing = @drawings_opened
-  }
-
-  @draft = Draft(other, drawing: drawing)
+  is_another = other != @diagram
+  if is_another { @history.record(@draft) }
+  @draft = Draft(other, drawing: if is_another { new_id } else { @draft.drawing })
   @selected = none
 }
 

@@ -7,7 +7,7 @@ import ./knot/given { Given, Refusal }
 import ./knot/written { Written }
 import ./layout/search
 import ./notation { Notation }
-import ./pen
+import ./opening
 
 // A large code gets this long, which leaves time to show the result within five seconds.
 const patience = 4.5s
@@ -51,8 +51,7 @@ pub action draw() {
     await race(() => await worker.run(() => search.diagram_for(code)), () => await give_up(code))
   found = outcome else return say(:no_worker)
   drawn = found else return say(:no_layout)
-  pen.put_away()
-  editor.open(drawn)
+  opening.open_chosen(drawn)
   notation.choose(notation_of(code.written))
   say(:drawn(code.written is :dowker(evens) and not evens.is_empty()))
 }

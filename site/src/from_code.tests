@@ -1,7 +1,9 @@
 import test_tabs { BrowserTab, css, open_tab, wait }
 import ./testing/knots { conway_dowker, conway_gauss, kinks, nest, trefoil_gauss }
 import ./testing/links { link_of_forty }
-import ./testing/screen { choose_earlier, code, count_earlier, drag, draw_from_code, figures, headline }
+import ./testing/screen {
+  choose_earlier, code, count_earlier, drag, draw_from_code, figures, headline,
+}
 import ./testing/words { code_box, plain_hint }
 
 with test_tabs

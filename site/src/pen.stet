@@ -3,6 +3,7 @@ import widgets/toasts
 import ./drawing/freehand { Refusal }
 import ./editor
 import ./geometry/vector { Vector }
+import ./opening
 
 pub var is_out = false
 pub var line: List<Vector> = []
@@ -34,18 +35,10 @@ pub fn lift() {
     return
   }
 
-  editor.open(drawn)
-  put_away()
+  opening.open_chosen(drawn)
 }
 
 table advice(refusal: Refusal) -> Str {
   :too_small     => "That's too small to make a loop. Try a larger one."
   :too_intricate => "That's too intricate. Try a simpler loop."
-}
-
-// Someone who opens an example or presses Undo wants to see it.
-task yield_to_other_edits {
-  restart on editor.diagram
-
-  put_away()
 }

@@ -1,7 +1,9 @@
 import test_tabs { css, open_tab, wait }
 import ./testing/knots { trefoil_gauss }
 import ./testing/links { bow_tie_link, older_bow_tie_link }
-import ./testing/screen { bow_tie_stroke, code, drag, draw_from_code, figures, headline, move_to, pull }
+import ./testing/screen {
+  bow_tie_stroke, code, drag, draw_from_code, figures, headline, move_to, pull,
+}
 import ./testing/words { pen_hint, plain_hint }
 
 with test_tabs

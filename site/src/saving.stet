@@ -4,16 +4,20 @@
 import router
 import widgets/toasts
 import ./drawing/diagram { Diagram }
+import ./drawing/draft { DrawingId }
 import ./drawing/earlier { Earlier, to_keep }
 import ./drawing/examples { Example }
 import ./drawing/link
 import ./editor
+import ./opening
 
 const storage_key = "drawing"
 pub const earlier_key = "earlier"
 
-// Which drawing the address holds, and its link.
-var in_address: (Int, Text)? = none
+data Snapshot { drawing: DrawingId, link: Text }
+
+// What the address was last brought up to date with.
+var in_address: Snapshot? = none
 
 pub fn last_drawing() -> Diagram {
   link.parse(Storage.get(:local, storage_key) else "") else Example.trefoil.diagram()
@@ -28,7 +32,7 @@ task read_address {
 
   text = router.fragment()
   if text.is_empty() or router.arrival is :replaced { return }
-  if link.parse(text) is some(linked) { editor.open(linked) } else { report_damage() }
+  if link.parse(text) is some(linked) { opening.open_linked(linked) } else { report_damage() }
 }
 
 // The message is about the drawing that's open, so it goes with that. Only a toast that has a
@@ -36,13 +40,13 @@ task read_address {
 action report_damage() {
   restart if running
 
-  opening = editor.opening
+  stay = opening.stay
   message = "That link is damaged, so this isn't the drawing that was in it."
   await race(
     () => {
       _ = await toasts.show_with_button(message, "OK", kind: :error, duration: 0s)
     },
-    () => { await until editor.opening != opening },
+    () => { await until opening.stay != stay },
   )
 }
 
@@ -52,11 +56,11 @@ task save {
 
   text = link.write(editor.diagram)
   edited = match @in_address {
-    some((drawing, before)) if drawing == editor.draft.drawing => some(before)
+    some(before) if before.drawing == editor.draft.drawing => some(before.link)
     else => none
   }
 
-  @in_address = (editor.draft.drawing, text)
+  @in_address = Snapshot { drawing: editor.draft.drawing, link: text }
 
   // Just looking at someone's link doesn't replace the saved drawing, however it's spelled.
   if link.parse(router.fragment()).map(link.write) == text { return }

@@ -3,7 +3,9 @@ import test_tabs { BrowserTab, css, open_blank_tab, open_tab, wait }
 import ./testing/ink { arcs_on }
 import ./testing/knots { flipped_trefoil_gauss, trefoil_gauss }
 import ./testing/links { bow_tie_link, bow_tie_points, link_with_3_hemmed_in }
-import ./testing/screen { bow_tie_stroke, choose_earlier, code, count_earlier, drag, draw_from_code, headline, point }
+import ./testing/screen {
+  bow_tie_stroke, choose_earlier, code, count_earlier, drag, draw_from_code, headline, point,
+}
 import ./testing/words { damaged_link, plain_hint }
 
 with test_tabs

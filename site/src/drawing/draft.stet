@@ -4,12 +4,16 @@ import ./reading { Reading }
 import ./reshape { Outcome }
 import ./tracking { Events }
 
+// Tells going to another drawing from editing this one, which a diagram alone can't. `opening` says
+// which of the page's openings brought the drawing, and is 0 for the one that the page began with.
+pub data DrawingId { opening: Int = 0 }
+
 pub type Draft {
   pub readonly diagram: Diagram,
   pub readonly reading: Reading,
 
-  // All the drafts of one drawing share this number, from its opening on.
-  pub readonly drawing: Int,
+  // All the drafts of one drawing share this, from its opening on.
+  pub readonly drawing: DrawingId,
 
   // The last answer to "Is it three-colorable?" that the page has shown since it came to this
   // drawing, and what that was when the latest edit began.
@@ -33,7 +37,7 @@ pub type Draft {
 
 pub type Way = back | forward
 
-pub fn Draft.new(take diagram: Diagram, drawing: Int = 0) -> Draft {
+pub fn Draft.new(take diagram: Diagram, drawing: DrawingId = DrawingId {}) -> Draft {
   claim not result.has_changed_answer()
   claim result.last_answer == result.reading.is_colorable()
 

@@ -27,7 +27,8 @@ test "a drag that began with no answer is compared with the first that it showed
 test "the comparison starts afresh at another drawing, even one that has no code" {
   trefoil = Draft(Diagram(shapes.trefoil))
   unclear = trefoil.edited(outcome(shapes.waist(0)))
-  returned = Draft(Diagram(shapes.waist(50)), drawing: 1).revisiting(unclear, :back)
+  returned =
+    Draft(Diagram(shapes.waist(50)), drawing: DrawingId { opening: 1 }).revisiting(unclear, :back)
   expect not returned.revisiting(trefoil, :back).has_changed_answer()
   expect not returned.edited(outcome(shapes.waist(50))).has_changed_answer()
 }

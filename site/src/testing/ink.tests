@@ -4,7 +4,8 @@ import sha256
 import test_tabs { BrowserTab, css }
 import ../drawing/picture { Picture, Spot, Stroke, spots_in }
 
-// The rope as the page draws it. Each arc's color is its class, such as "blue", or "" if it has none.
+// The rope as the page draws it. Each arc's color is its class, such as "blue", or "" if it has
+// none.
 pub fn arcs_on(tab: BrowserTab) -> List<Stroke> { strokes_on(tab, "polyline:not(.outline)") }
 
 // The lines that lie beneath arcs whose color looks like the paper.

@@ -48,5 +48,7 @@ pub fn expect_my_arcs(tab: BrowserTab, counts: List<Int>) {
   expect picture_in_svg(exported[0]).strokes == shown
   expect picture_in_tikz(exported[1]).strokes == shown
   expect my_colors.map(value => shown.count(arc => "#{arc.color}" == value)) == counts
-  expect not exported.any(file => standard_colors.any(value => file.upper_ascii().contains(value[1..])))
+  expect not exported.any(
+    file => standard_colors.any(value => file.upper_ascii().contains(value[1..]))
+  )
 }

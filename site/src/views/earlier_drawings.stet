@@ -3,8 +3,7 @@ import storage
 import widgets/dialog
 import ../drawing/diagram { Diagram }
 import ../drawing/earlier { most_drawings }
-import ../editor
-import ../pen
+import ../opening
 import ../saving
 import ./thumbnail { Thumbnail }
 
@@ -23,8 +22,7 @@ view EarlierDialog(on.close) {
     storage.watch(saving.earlier_key, on.outside_change: @drawings = saving.earlier().drawings())
 
   fn open(drawing: Diagram) {
-    pen.put_away()
-    editor.open(drawing)
+    opening.open_chosen(drawing)
     on.close()
   }
 

@@ -2,7 +2,7 @@ import widgets/toasts
 import ../drawing/examples { Example }
 import ../drawing/reshape { Rope }
 import ../editor
-import ../pen
+import ../opening
 import ./thumbnail { Thumbnail }
 
 pub view Gallery() {
@@ -17,8 +17,7 @@ pub view Gallery() {
 }
 
 fn open(example: Example) {
-  pen.put_away()
-  editor.open(example.diagram())
+  opening.open_chosen(example.diagram())
   if example is :tangle {
     editor.set_rope(Rope { ..editor.rope, is_solid: true })
     toasts.show(
