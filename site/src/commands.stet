@@ -3,37 +3,40 @@ import widgets/shortcuts
 import ./pen
 import ./drawing/reshape { Rope }
 import ./editor
+import ./held_keys { Effect }
 
-pub table Command | label: Str                      | keys: Str {
-  undo            | "Undo"                          | "mod+z"
-  redo            | "Redo"                          | "mod+shift+z"
-  draw            | "Draw a new knot"               | "d"
-  switch_side     | "Switch between over and under" | "u"
-  solid           | "Solid rope"                    | "s"
-  mirror          | "Flip every crossing"           | "m"
-  alternate       | "Make it alternate"             | "a"
-  reverse         | "Reverse the direction"         | "r"
-  renumber        | "Renumber in travel order"      | "n"
-  start_here      | "Start at this point"           | "h"
-  add_point       | "Add a point after this one"    | "i"
-  remove_point    | "Remove this point"             | "delete"
-  cancel          | "Cancel a drag or a stroke"     | "escape"
+pub table Command | label: Str                      | keys: Str     | effect: Effect {
+  undo            | "Undo"                          | "mod+z"       | :steps
+  redo            | "Redo"                          | "mod+shift+z" | :steps
+  draw            | "Draw a new knot"               | "d"           | :switches
+  switch_side     | "Switch between over and under" | "u"           | :switches
+  solid           | "Solid rope"                    | "s"           | :switches
+  mirror          | "Flip every crossing"           | "m"           | :edits
+  alternate       | "Make it alternate"             | "a"           | :edits
+  reverse         | "Reverse the direction"         | "r"           | :edits
+  renumber        | "Renumber in travel order"      | "n"           | :edits
+  start_here      | "Start at this point"           | "h"           | :edits
+  add_point       | "Add a point after this one"    | "i"           | :edits
+  remove_point    | "Remove this point"             | "delete"      | :edits
+  cancel          | "Cancel a drag or a stroke"     | "escape"      | :cancels
 }
 
-pub live all_shortcuts =
-  Command.all.map(id => shortcuts.Command { id, label: id.label, keys: id.keys })
+fn Command.shortcut(self, keys: Str) -> shortcuts.Command<Command> {
+  shortcuts.Command { id: self, label: @label, keys }
+}
+
+// The help lists one shortcut for each command.
+pub const listed_shortcuts = Command.all.map(command => command.shortcut(command.keys))
+
+// The key that a Mac calls Delete is Backspace, so that works too.
+const all_shortcuts = listed_shortcuts + [Command.remove_point.shortcut("backspace")]
 
 var listener = shortcuts.Listener()
 
 pub fn press(event: KeyEvent) {
-  // The key that a Mac calls Delete is Backspace.
-  backspace = shortcuts.Command { id: Command.remove_point, label: "", keys: "backspace" }
-  command = @listener.press(event, @all_shortcuts + [backspace]) else return
-  if not event.repeat or repeats(command) { run(command) }
+  command = @listener.press(event, all_shortcuts) else return
+  if held_keys.should_act(command.effect, event) { run(command) }
 }
-
-// A key that's held down makes one edit, however often it repeats.
-fn repeats(command: Command) -> Bool { command is :undo | :redo | :draw | :switch_side | :solid }
 
 pub fn is_enabled(command: Command) -> Bool {
   match command {

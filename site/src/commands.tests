@@ -201,7 +201,7 @@ test "a point that would lie within 5 units of its neighbor is refused, by key o
   expect tab.address() == before and tab.is_disabled("Undo")
 }
 
-// Holding Undo or Redo is the way to go many steps, and the other three only switch a setting.
+// This names the keys that repeat for itself, so that a slip in the table of commands fails it.
 test "any key that edits does the same when it's held as when it's pressed once" {
   set_time_limit(120s)
   (pressed, held) = (open_tab("/"), open_tab("/", browser: "other"))

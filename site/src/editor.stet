@@ -90,7 +90,7 @@ pub fn remove_point(index: Int) {
   if not @draft.is_blocked { @selected = none }
 }
 
-// Moves the selected point. A key that's held down makes one edit, however often it repeats.
+// Moves the selected point for an arrow key. Its repeats add to one edit, as held_keys.stet asks.
 pub fn nudge(step: Vector, is_repeat: Bool) {
   index = @selected else return
   target = Point.nearest(@diagram.points[index].spot().plus(step))

@@ -24,7 +24,7 @@ pub fn move_point(diagram: Diagram, index: Int, target: Point, rope: Rope) -> Ou
   var outcome = Outcome { diagram }
   for step in 1..=count {
     point = Point.nearest(start.toward(target.spot(), F64(step) / F64(count)))
-    next = nudge(outcome.diagram, index, point, rope)
+    next = take_stride(outcome.diagram, index, point, rope)
     if next.is_blocked { return Outcome { ..outcome, is_blocked: true } }
     outcome.events.add(next.events)
     outcome.diagram = next.diagram
@@ -33,7 +33,7 @@ pub fn move_point(diagram: Diagram, index: Int, target: Point, rope: Rope) -> Ou
   outcome
 }
 
-fn nudge(diagram: Diagram, index: Int, point: Point, rope: Rope) -> Outcome {
+fn take_stride(diagram: Diagram, index: Int, point: Point, rope: Rope) -> Outcome {
   var points = diagram.points
   points[index] = point
   bend(diagram, points, spans_through(diagram.points), spans_through(points), index, rope)

@@ -1,5 +1,6 @@
 import extra/data_table { column }
 import ../editor
+import ../held_keys
 import ../knot/gauss { Code, Visits }
 import ../painting
 
@@ -49,7 +50,7 @@ view Cell(visits: Visits, field: Text) {
       class="ghost small"
       aria-label="Flip {visits.number}"
       on.click={editor.flip(visits.number)}
-      on.keydown.enter={if event.repeat { event.prevent_default() }}
+      on.keydown.enter={held_keys.guard_button(:edits, event)}
     >
       "Flip"
     </button>

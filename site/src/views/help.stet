@@ -17,7 +17,7 @@ pub view HelpButton() {
       </header>
       <div class="columns">
         <div><Editing/><Terms/></div>
-        <div><h3>"Keys"</h3><shortcuts.Sheet commands={commands.all_shortcuts}/></div>
+        <div><h3>"Keys"</h3><shortcuts.Sheet commands={commands.listed_shortcuts}/></div>
       </div>
     </dialog.Dialog>
   }

@@ -3,6 +3,7 @@ import ../drawing/figure { Arc, svg_points }
 import ../editor
 import ../geometry/sheet
 import ../geometry/vector { Vector }
+import ../held_keys
 import ../painting
 import ../pen
 import ../pointer
@@ -82,10 +83,15 @@ view CrossingButtons() {
       on.click={if event.click_count == 0 { editor.flip(crossing.number) }}
       on.pointerenter={editor.highlight(crossing.number)}
       on.pointerleave={editor.highlight(none)}
-      on.keydown.enter={if not event.repeat { editor.flip(crossing.number) }}
-      on.keydown.space.prevent={if not event.repeat { editor.flip(crossing.number) }}
+      on.keydown.enter={flip_by_key(crossing.number, event)}
+      on.keydown.space.prevent={flip_by_key(crossing.number, event)}
     />
   }
+}
+
+// A circle isn't a real button, so the browser makes no click of Enter or Space.
+fn flip_by_key(number: Int, event: KeyEvent) {
+  if held_keys.should_act(:edits, event) { editor.flip(number) }
 }
 
 view Handles() {
