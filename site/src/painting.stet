@@ -17,34 +17,53 @@ table Loss     | message: Str {
   replaced     | "Another tab saved its colors, so they replace those that weren't saved here."
 }
 
-// `stored` is what this tab last found in storage, or put there.
-data Held { scheme: Scheme = Scheme(), stored: Text?, is_saved: Bool = true, loss: Loss? = none }
+data InUse { scheme: Scheme = Scheme(), loss: Loss? = none }
 
-var held = read(Storage.get(:local, storage_key))
+// Storage as this tab last read or wrote it. `is_saved` is false if it refused the colors in use.
+data LastSeen { text: Text?, is_saved: Bool = true }
+
+var last_seen = LastSeen { text: stored() }
+var in_use = read(@last_seen.text)
 var is_theme_dark = Window.matches_media(dark_query)
 
-pub live scheme = @held.scheme
-live other_tabs = storage.watch(storage_key, on.outside_change: catch_up())
+pub live scheme = @in_use.scheme
+live other_tabs = storage.watch(storage_key, on.outside_change: catch_up(:on_hearing))
 
-fn read(stored: Text?) -> Held {
-  text = stored else return Held { stored }
-  saved = json.try_decode<Saved>(text) else return Held { stored, loss: :damaged }
-  Held { stored, scheme: saved.scheme() else return Held { stored, loss: :looked_alike } }
+fn stored() -> Text? { Storage.get(:local, storage_key) }
+
+fn read(text: Text?) -> InUse {
+  saved = json.try_decode<Saved>(text else return InUse {}) else return InUse { loss: :damaged }
+  InUse { scheme: saved.scheme() else return InUse { loss: :looked_alike } }
 }
 
-// Takes up what another tab has saved. If storage was only cleared, the colors stay.
-fn catch_up() {
-  stored = Storage.get(:local, storage_key)
-  if stored is none or stored == @held.stored { return }
-  var found = read(stored)
-  if not @held.is_saved and found.loss is none { found.loss = :replaced }
-  @held = found
+// This tab looks for another's colors when it hears of a change, and again before a color is chosen
+// here, in case it hasn't heard yet.
+type Occasion = on_hearing | before_choosing
+
+type Winner = this_tab | other_tab(loss: Loss?)
+
+// Whose colors are used once another tab has saved its own. That tab wins, unless the colors here
+// are unsaved and someone is adding to them. Unsaved colors never give way without a message.
+table winner(is_saved_here: Bool, occasion: Occasion) -> Winner {
+  true  | _                => :other_tab(none)
+  false | :on_hearing      => :other_tab(:replaced)
+  false | :before_choosing => :this_tab
+}
+
+fn catch_up(occasion: Occasion) {
+  // If storage was only cleared, no other tab has saved anything.
+  text = stored()
+  if text is none or text == @last_seen.text { return }
+  :other_tab(loss) = winner(@last_seen.is_saved, occasion) else return
+  theirs = read(text)
+  @in_use = InUse { ..theirs, loss: theirs.loss else loss }
+  @last_seen = LastSeen { text }
 }
 
 task say_why {
-  restart on @held.loss
+  restart on @in_use.loss
 
-  loss = @held.loss else return
+  loss = @in_use.loss else return
   _ = await toasts.show_with_button(loss.message, "OK", kind: :warning, duration: 0s)
 }
 
@@ -67,23 +86,22 @@ pub fn is_faint(color: Color) -> Bool {
 
 // Fails with a Refusal, which changes nothing.
 pub fn choose(color: Color, hex: Hex) {
-  // This tab may not have heard yet of another's choice.
-  if @held.is_saved { catch_up() }
-  @held.scheme.choose(color, hex)
-  store()
+  catch_up(:before_choosing)
+  var chosen = @scheme
+  chosen.choose(color, hex)
+  store(chosen)
 }
 
-pub fn reset() {
-  @held.scheme = Scheme()
-  store()
-}
+pub fn reset() { store(Scheme()) }
 
-// A storage.slot would do, but couldn't be proved to leave the drawings alone.
-pub fn store() {
+// Puts the colors in use, even if storage refuses them. A storage.slot would do, but couldn't be
+// proved to leave the drawings alone.
+pub fn store(take chosen: Scheme) {
   claim before Storage.set(_, key, _) { key != "drawing" and key != "earlier" }
 
-  is_saved = Storage.set(:local, storage_key, json.encode(@scheme.saved()))
-  @held = Held { scheme: @scheme, stored: Storage.get(:local, storage_key), is_saved }
+  is_saved = Storage.set(:local, storage_key, json.encode(chosen.saved()))
+  @in_use = InUse { scheme: chosen }
+  @last_seen = LastSeen { text: stored(), is_saved }
   if not is_saved {
     toasts.show(
       "This browser wouldn't save the colors, so they won't outlast a reload.",

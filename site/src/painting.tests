@@ -204,3 +204,14 @@ test "colors that couldn't be saved give way to another tab's, and the page says
     "Another tab saved its colors, so they replace those that weren't saved here."
   )
 }
+
+test "a color that's chosen here keeps the unsaved ones, over a save that this tab hasn't heard of" {
+  tab = open_tab("/")
+  tab.set_storage_full(true)
+  enter(tab, "First color", "7b3294")
+  tab.set_storage_full(false)
+  tab.store(:local, "colors", `{"chosen":[null,"008837",null]}`, is_heard: false)
+  enter(tab, "Third color", "e66101")
+  tab.reload()
+  expect paints(tab) == ["#7B3294", "#CF4436", "#E66101"]
+}

@@ -62,17 +62,22 @@ pub fn Scheme.saved(self) -> Saved {
 
 // Returns none if two of the colors look alike.
 pub fn Saved.scheme(self) -> Scheme? {
-  for theme in Theme.all {
-    for a in Color.all {
-      for b in Color.all {
-        if a != b and look_alike(painted(@chosen, a, theme), painted(@chosen, b, theme)) {
-          return none
-        }
+  if Color.all.any(color => clash(@chosen, color) is not none) { return none }
+  Scheme { chosen: @chosen }
+}
+
+// The first of the other colors that this one looks like, and the theme in which it does.
+fn clash(chosen: [Hex?; 3], color: Color) -> (Color, Theme)? {
+  for other in Color.all {
+    for theme in Theme.all {
+      if other != color
+          and look_alike(painted(chosen, other, theme), painted(chosen, color, theme)) {
+        return (other, theme)
       }
     }
   }
 
-  Scheme { chosen: @chosen }
+  none
 }
 
 fn painted(chosen: [Hex?; 3], color: Color, theme: Theme) -> Hex {
@@ -113,16 +118,12 @@ pub fn Scheme.choose(edit self, color: Color, hex: Hex) {
     }
   }
 
-  for other in Color.all {
-    for theme in Theme.all {
-      if other != color and look_alike(@hex(other, theme), hex) {
-        fail Refusal.looks_like(other, theme)
-      }
-    }
-  }
+  var wanted = @chosen
+  wanted[Int(color)] = hex
+  if clash(wanted, color) is some((other, theme)) { fail Refusal.looks_like(other, theme) }
 
   prove every other: Hex { look_alike(hex, other) == look_alike(other, hex) }
-  @chosen[Int(color)] = hex
+  @chosen = wanted
 }
 
 pub fn parse(typed: Str) -> Hex fails Refusal {

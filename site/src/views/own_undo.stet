@@ -3,20 +3,21 @@
 import browser
 import extra/undo { History }
 import widgets/shortcuts
-import ../drawing/draft { Way }
+
+type Request = undo | redo
 
 // This also covers the browser's menus, while the focus is in no field.
 task stop_browser_undo {
-  document.on_beforeinput(input => if way_of(input.input_type) is not none {
+  document.on_beforeinput(input => if request_in(input.input_type) is not none {
     input.prevent_default()
   })
 
   await sleep(forever)
 }
 
-table way_of(input_type: Str) -> Way? {
-  "historyUndo" => some(:back)
-  "historyRedo" => some(:forward)
+table request_in(input_type: Str) -> Request? {
+  "historyUndo" => some(:undo)
+  "historyRedo" => some(:redo)
   else          => none
 }
 
@@ -32,10 +33,10 @@ pub view OwnUndo(id: Str, text: Str, on.restore: Text, children: view()) {
   // The kind of input that the latest step is made of, for as long as more of it can be added.
   var run: Text? = none
 
-  fn step(way: Way) {
+  fn step(request: Request) {
     @run = none
     var restored: Text = text
-    has_step = if way is :back {
+    has_step = if request is :undo {
       @history.undo(edit restored)
     } else {
       @history.redo(edit restored)
@@ -51,21 +52,23 @@ pub view OwnUndo(id: Str, text: Str, on.restore: Text, children: view()) {
       @run = none
     }
 
-    way: Way = match shortcuts.keys_of(key) else "" {
-      "mod+z" => :back
-      "mod+shift+z" | "mod+y" => :forward
+    request: Request = match shortcuts.keys_of(key) else "" {
+      "mod+z" => :undo
+      "mod+shift+z" | "mod+y" => :redo
       else => return
     }
 
     key.prevent_default()
-    step(way)
+    step(request)
   }
 
   fn before_input(handle: EventHandle) {
     @before = text
 
     // The browser sends its Undo to the field that was typed in last, wherever the focus is.
-    if way_of(kind_of(handle)) is some(way) and document.active_element?.id == id { step(way) }
+    if request_in(kind_of(handle)) is some(request) and document.active_element?.id == id {
+      step(request)
+    }
   }
 
   fn after_input(handle: EventHandle) {
