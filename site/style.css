@@ -26,9 +26,3 @@ h2 { font-family: var(--font-heading) }
 .red { --strand: var(--red) }
 .gold { --strand: var(--gold) }
 .outlined { box-shadow: inset 0 0 0 1px var(--ink) }
-
-/* In one column a toast could cover a warning, so the toasts keep to the other half of the window. */
-@media (width < 62rem) {
-  .app:has(.urgent) .toasts { max-height: calc(50dvh - 4rem) !important; overflow-y: auto }
-  .app:has(.urgent.low) .toasts { --toasts-inset: 1rem 1rem auto auto }
-}

@@ -28,9 +28,12 @@ main {
   .app { max-width: 50rem; padding-inline: 0.6rem }
   h1 { font-size: 1.1rem }
 
-  /* A warning can follow the window only within its parent's box, so here that's the whole column. */
+  /* views/notice.css has a warning follow the window, which it can only do within its parent's box. So here that's the whole column.
+     That sheet also moves the toasts at this same width. */
   main { display: flex; flex-direction: column; align-items: stretch; gap: 0.6rem }
   .bench { display: contents }
 
+  /* Here the readout is below the paper, and if it shrank during a drag, the page would scroll back and move the paper.
+     The paper ends within about 50rem of the page's top, so this height allows every scroll position that shows any of it. */
   .app.holding { min-height: calc(100dvh + 50rem) }
 }

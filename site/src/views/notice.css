@@ -14,7 +14,7 @@
 p { flex: 1; margin: 0; line-height: 1.35 }
 
 .changed { --tone: light-dark(#cc6a00, #ffb04d) }
-.unreadable { --tone: var(--flaw) }
+.caught, .unreadable { --tone: var(--flaw) }
 .same { --tone: light-dark(#2f8552, #6fcf97) }
 
 /* A warning fits in three lines, and there's always room for those, so showing one moves nothing. */
@@ -23,11 +23,12 @@ p { flex: 1; margin: 0; line-height: 1.35 }
 }
 
 @media (width < 23rem) {
-  .urgent > :global(svg) { display: none }
+  .warning-line > :global(svg) { display: none }
 }
 
-/* A warning stays at the window's edge while its own place is out of view. */
-.notice:has(.urgent) {
+/* The rest keeps a warning in view. It stays at the window's edge while its own place is out of view.
+   It can't leave its parent's box, so where the page is one column, app.css makes that the whole column. */
+.notice:has(.warning-line) {
   position: sticky;
   inset-block: 0.25rem;
   z-index: 10;
@@ -35,11 +36,17 @@ p { flex: 1; margin: 0; line-height: 1.35 }
   pointer-events: none;
 }
 
-.urgent button { pointer-events: auto }
+.warning-line button { pointer-events: auto }
 
 /* At the bottom it lies over the sheet, so the rope shows through it and can be dragged. Elsewhere it may hide a button. */
-.urgent { --cover: 80% }
+.warning-line { --cover: 80% }
 
 @container not scroll-state(stuck: bottom) {
-  .urgent { --cover: 100%; pointer-events: auto }
+  .warning-line { --cover: 100%; pointer-events: auto }
+}
+
+/* In one column, which app.css begins at this width, a toast could cover a warning. So the toasts keep to the other half of the window. */
+@media (width < 62rem) {
+  :global(.app:has(.warning-line) .toasts) { max-height: calc(50dvh - 4rem) !important; overflow-y: auto }
+  :global(.app:has(.warning-line.low) .toasts) { --toasts-inset: 1rem 1rem auto auto }
 }

@@ -1,68 +1,34 @@
-// The line below the drawing, which says whatever matters most just now.
+// The line below the drawing. drawing/message.stet decides which message it has.
 import browser
 import icons { Icon }
-import ../pen
-import ../knot/moves { Move }
+import ../drawing/message
 import ../editor
 import ../geometry/flaws { Flaw }
+import ../knot/moves { Move }
+import ../pen
 
 pub view Notice() {
   <div class="notice" role="status">
-    if pen.is_out {
-      <div>
-        <Icon name={icons.pencil}/>
-        <p>
-          <strong>"Draw a loop in one stroke. "</strong>
-          "It closes when you let go, and weaves over and under by turns."
-        </p>
-      </div>
-    } else if editor.draft.has_changed_answer() {
-      <ChangedAnswer/>
-    } else if editor.draft.is_blocked and editor.rope.is_solid {
-      <div class="unreadable">
-        <Icon name={icons.link}/>
-        <p>
-          <strong>"The rope is caught. "</strong>
-          "It would have to pass through itself. Ease it back, or turn off Solid rope."
-        </p>
-      </div>
-    } else if editor.reading.flaws.first() is some(flaw) {
-      <Unreadable flaw={flaw}/>
-    } else if editor.draft.events.has_cut {
-      <Warning>
-        <Icon name={icons.scissors}/>
-        <p>
-          <strong>"The rope passed through itself. "</strong>"This may be a different knot now."
-        </p>
-      </Warning>
-    } else if not editor.draft.events.moves.is_empty() {
-      <SameKnot/>
-    } else {
-      <div>
-        <Icon name={icons.hand}/>
-        <p>
-          <strong>"Drag the rope, or one of its points. "</strong>
-          "Click a crossing to put the other strand on top."
-        </p>
-      </div>
+    match message.most_pressing(editor.draft, editor.rope, pen.is_out) {
+      :pen_hint => <PenHint/>
+      :changed_answer => <ChangedAnswer/>
+      :caught => <Caught/>
+      :unreadable(flaw) => <Unreadable flaw={flaw}/>
+      :cut => <Cut/>
+      :same_knot => <SameKnot/>
+      :hint => <Hint/>
     }
   </div>
 }
 
-// A message that has to be seen, wherever the page is scrolled to.
-view Warning(children: view(), ...div) {
-  // Most of it is in the window's lower half, so the toasts go to the top.
-  var is_low = false
-
-  fn watch(element: HTMLElement) {
-    IntersectionObserver(
-      entries => @is_low = (entries.last()?.intersection_ratio else 0.0) >= 0.5,
-      root_margin: "-50% 0px 0px",
-      threshold: 0.5,
-    ).observe(element)
-  }
-
-  <div class="urgent" class.low={@is_low} on.mount={watch(element)} ...>children()</div>
+view PenHint() {
+  <div>
+    <Icon name={icons.pencil}/>
+    <p>
+      <strong>"Draw a loop in one stroke. "</strong>
+      "It closes when you let go, and weaves over and under by turns."
+    </p>
+  </div>
 }
 
 view ChangedAnswer() {
@@ -82,18 +48,14 @@ view ChangedAnswer() {
   </Warning>
 }
 
-// A tap on a crossing can put this under the finger in time for that tap's click. So a click only
-// counts if its press began here, or if it came from a key or a screen reader.
-view UndoThat() {
-  var was_pressed = false
-
-  <button
-    class="small"
-    on.pointerdown={@was_pressed = true}
-    on.click={if @was_pressed or event.click_count == 0 { editor.undo_to_code() }}
-  >
-    "Undo that"
-  </button>
+view Caught() {
+  <div class="caught">
+    <Icon name={icons.link}/>
+    <p>
+      <strong>"The rope is caught. "</strong>
+      "It would have to pass through itself. Ease it back, or turn off Solid rope."
+    </p>
+  </div>
 }
 
 view Unreadable(flaw: Flaw) {
@@ -101,6 +63,13 @@ view Unreadable(flaw: Flaw) {
     <Icon name={icons.circle_dashed}/>
     <p><strong>"{flaw.kind.label}. "</strong>{flaw.kind.advice}</p>
   </div>
+}
+
+view Cut() {
+  <Warning>
+    <Icon name={icons.scissors}/>
+    <p><strong>"The rope passed through itself. "</strong>"This may be a different knot now."</p>
+  </Warning>
 }
 
 view SameKnot() {
@@ -118,4 +87,44 @@ view SameKnot() {
       }
     </p>
   </div>
+}
+
+view Hint() {
+  <div>
+    <Icon name={icons.hand}/>
+    <p>
+      <strong>"Drag the rope, or one of its points. "</strong>
+      "Click a crossing to put the other strand on top."
+    </p>
+  </div>
+}
+
+// A message that has to be seen, wherever the page is scrolled to. notice.css keeps it in view.
+view Warning(children: view(), ...div) {
+  // Most of it is in the window's lower half, so the toasts go to the top.
+  var is_low = false
+
+  fn watch(element: HTMLElement) {
+    IntersectionObserver(
+      entries => @is_low = (entries.last()?.intersection_ratio else 0.0) >= 0.5,
+      root_margin: "-50% 0px 0px",
+      threshold: 0.5,
+    ).observe(element)
+  }
+
+  <div class="warning-line" class.low={@is_low} on.mount={watch(element)} ...>children()</div>
+}
+
+// A tap on a crossing can put this under the finger in time for that tap's click. So a click only
+// counts if its press began here, or if it came from a key or a screen reader.
+view UndoThat() {
+  var was_pressed = false
+
+  <button
+    class="small"
+    on.pointerdown={@was_pressed = true}
+    on.click={if @was_pressed or event.click_count == 0 { editor.undo_to_code() }}
+  >
+    "Undo that"
+  </button>
 }
