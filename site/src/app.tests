@@ -1,4 +1,5 @@
 import test_tabs { css, open_tab }
+import ./testing/ink { between }
 import ./testing/knots { flipped_trefoil_gauss, trefoil_gauss }
 import ./testing/screen { code, colors, figures, headline }
 import ./testing/words { no_longer_colorable, now_colorable, plain_hint }
@@ -64,4 +65,26 @@ test "the page fits a phone" {
 test "nothing panics under random use" {
   set_time_limit(120s)
   open_tab("/").run_random_steps(120)
+}
+
+test "the example in README.md runs as it's shown" {
+  tab = open_tab("/")
+  expect code(tab) == trefoil_gauss
+  tab.click("Cinquefoil")
+  expect code(tab) == "O1+ U2+ O3+ U4+ O5+ U1+ O2+ U3+ O4+ U5+"
+  expect figures(tab) == ["5", "+5", "No"]
+  tab.click("Crossing 1")
+  gauss = "U1- U2+ O3+ U4+ O5+ O1- O2+ U3+ O4+ U5+"
+  expect code(tab) == gauss and colors(tab) == [2, 2, 1] and headline(tab) == now_colorable
+  expect tab.is_visible("Right-handed trefoil, 3₁")
+  tab.click("DT")
+  expect code(tab) == "DT[-6, 8, 10, 2, 4]"
+  for step in ["Share", "Download as SVG"] { tab.click(step) }
+  file = tab.downloads()[0]
+  expect file.name == "knot.svg"
+  expect between(file.text(), "<desc>", "</desc>").lines() == [
+    "Gauss code: {gauss}",
+    "PD[X[1,6,2,7], X[2,8,3,7], X[8,4,9,3], X[4,10,5,9], X[10,6,1,5]]",
+    "Writhe: 3",
+  ]
 }
